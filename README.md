@@ -1,0 +1,4 @@
+# The Wrong Head
+
+An assembly puzzle about sorting mixed fossil bones into skeletons, played a line at a time in a
+terminal.
