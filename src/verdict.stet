@@ -1,0 +1,99 @@
+// Judges one skeleton against the evidence.
+import ./anatomy { Bone, BoneId, Part }
+import ./notes { Remark, Species }
+import ./sizes { Measurement, Sizing }
+
+pub data Verdict {
+  missing: List<Part>,
+  sizing: Sizing,
+  distant_stains: (BoneId, BoneId)?,  // The upper bone, and then the lower.
+  contradictions: List<(BoneId, Remark)>,
+}
+
+pub fn Verdict.passes(self) -> Bool {
+  @missing.is_empty()
+    and @sizing is not :clash(_, _)
+    and @distant_stains is none
+    and @contradictions.is_empty()
+}
+
+// The bone is within the proportion that the notes give for its part, if they give one.
+pub spec fn suits(species: Species, bone: Bone, size: Int) -> Bool {
+  if species.shares.get(bone.part) is some(share) {
+    share.low * size <= 100 * bone.length <= share.high * size
+  } else {
+    true
+  }
+}
+
+pub fn judge(species: Species, crate: [Bone], skeleton: [BoneId]) -> Verdict {
+  require every id in skeleton { id < crate.size }
+
+  // A skeleton passes only when one body size agrees with all its measurements.
+  claim if result.passes() {
+    any size: Int {
+      every id in skeleton { suits(species, crate[id], size) }
+    }
+  }
+
+  // Two bones are blamed only if they're in this skeleton, and no size suits them both.
+  claim if result.sizing is :clash(small, large) {
+    skeleton.has(small.bone) and skeleton.has(large.bone) and every size: Int {
+      not (suits(species, crate[small.bone], size) and suits(species, crate[large.bone], size))
+    }
+  }
+
+  // Nothing else fails a skeleton but a missing part, distant stains or a remark in the notes.
+  claim result.passes()
+    == (result.sizing is not :clash(_, _)
+      and every part: Part {
+        any id in skeleton { crate[id].part == part }
+      }
+      and every a in skeleton, b in skeleton { Int(crate[a].stain) - Int(crate[b].stain) <= 1 }
+      and every id in skeleton { species.allows(crate[id]) })
+
+  Verdict {
+    missing: Part.all.filter(part => not skeleton.any(id => crate[id].part == part)),
+    sizing: sizing(species, crate, skeleton),
+    distant_stains: distant_stains(crate, skeleton),
+    contradictions: contradictions(species, crate, skeleton),
+  }
+}
+
+fn sizing(species: Species, crate: [Bone], skeleton: [BoneId]) -> Sizing {
+  require every id in skeleton { id < crate.size }
+  claim if result is :unmeasured {
+    every id in skeleton { suits(species, crate[id], 1) }
+  }
+
+  claim if result is :agreed(range) {
+    every id in skeleton { suits(species, crate[id], range.smallest) }
+  }
+
+  measurements = skeleton.filter_map(id => species.measure(id, crate[id]))
+  found = sizes.reconcile(measurements)
+  prove if found is :agreed(range) {
+    every id in skeleton {
+      if species.measure(id, crate[id]) is some(each) {
+        measurements.has(each) and sizes.agrees(each, range.smallest)
+      }
+    }
+  }
+
+  found
+}
+
+fn contradictions(species: Species, crate: [Bone], skeleton: [BoneId]) -> List<(BoneId, Remark)> {
+  require every id in skeleton { id < crate.size }
+  claim result.is_empty() == every id in skeleton { species.allows(crate[id]) }
+
+  skeleton.filter_map(id => {
+    (id, try species.remarks.first_where(remark => not remark.allows(crate[id])))
+  })
+}
+
+fn distant_stains(crate: [Bone], skeleton: [BoneId]) -> (BoneId, BoneId)? {
+  upper = try skeleton.min_by(id => Int(crate[id].stain))
+  lower = try skeleton.max_by(id => Int(crate[id].stain))
+  if crate[upper].stain.touches(crate[lower].stain) { none } else { (upper, lower) }
+}
