@@ -1,0 +1,143 @@
+// Where each bone is, and the moves that change that.
+import ./anatomy { Bone, BoneId, Part }
+
+// A stand's position in the hall, and so its species' position in the notes.
+pub type Stand = Size
+
+// A bone records only what holds it, so the rest of a limb follows its top bone wherever that goes.
+pub type Place = bench | stand(Stand) | socket(BoneId)
+
+pub type Refusal =
+  | misfit(bone: BoneId, place: Place)
+  | occupied(by: BoneId)
+  | different_parts(BoneId, BoneId)
+  | nothing_to_do
+
+pub type Museum {
+  pub readonly crate: Frozen<List<Bone>>,
+  pub readonly stand_count: Size,
+  pub readonly places: List<Place>,
+}
+  // Every bone is in exactly one place.
+  claim @places.size == @crate.size
+  // No socket holds two bones, and nor does a stand.
+  claim is_uncrowded(@crate, @places)
+  // Every bone fits what holds it.
+  claim every id, place in @places { can_rest(@crate, @stand_count, @crate[id], place) }
+
+// A bone has at most one socket for each part.
+spec fn is_uncrowded(crate: [Bone], places: [Place]) -> Bool {
+  places.size == crate.size and every a in 0..places.size, b in 0..places.size {
+    if a != b and places[a] == places[b] and places[a] != :bench { crate[a].part != crate[b].part }
+  }
+}
+
+fn can_rest(crate: [Bone], stand_count: Size, bone: Bone, place: Place) -> Bool {
+  match place {
+    :bench => true
+    :stand(stand) => stand < stand_count and bone.part == :spine
+    :socket(holder) => holder < crate.size and bone.fits(crate[holder])
+  }
+}
+
+// Every bone begins on the bench.
+pub fn Museum.new(take crate: List<Bone>, stand_count: Size) -> Museum {
+  places = List.filled(crate.size, Place.bench)
+  Museum { crate: Frozen.of(crate), stand_count, places }
+}
+
+pub fn Museum.occupant(self, place: Place, part: Part) -> BoneId? {
+  for id, each in @places {
+    if each == place and @crate[id].part == part { return id }
+  }
+
+  none
+}
+
+// Returns none if the bone is on the bench, alone or in a limb.
+pub fn Museum.stand_of(self, id: BoneId) -> Stand? {
+  var place = @places[id]
+  while place is :socket(holder) { place = @places[holder] }
+  if place is :stand(stand) { stand } else { none }
+}
+
+pub fn Museum.skeleton(self, stand: Stand) -> List<BoneId> {
+  var ids = List<BoneId>()
+  for id in 0..@crate.size {
+    if @stand_of(id) == stand { ids.push(id) }
+  }
+
+  ids
+}
+
+// Moves a bone, with all that hangs from it.
+pub fn Museum.move_limb(edit self, id: BoneId, place: Place) {
+  require id < @crate.size
+  claim if fails { identical(self, old self) }
+  claim @crate == old @crate
+  claim if succeeds {
+    every other, now in @places {
+      now == if other == id { place } else { (old @places)[other] }
+    }
+  }
+
+  if @places[id] == place { fail Refusal.nothing_to_do }
+  if not can_rest(@crate, @stand_count, @crate[id], place) { fail Refusal.misfit(id, place) }
+  if place != :bench and @occupant(place, @crate[id].part) is some(other) {
+    fail Refusal.occupied(other)
+  }
+
+  @places[id] = place
+}
+
+// Puts one bone on the bench. Whatever hung from it comes loose, and goes there too.
+pub fn Museum.detach_bone(edit self, id: BoneId) {
+  require id < @crate.size
+  claim if fails { identical(self, old self) }
+  claim @crate == old @crate
+
+  var places = @places.map(place => if place == :socket(id) { Place.bench } else { place })
+  places[id] = :bench
+  @rearrange(places)
+}
+
+// Exchanges two bones, each with all that hangs from it.
+pub fn Museum.swap_limbs(edit self, a: BoneId, b: BoneId) {
+  require a < @crate.size and b < @crate.size
+  claim if fails { identical(self, old self) }
+  claim @crate == old @crate
+
+  if @crate[a].part != @crate[b].part { fail Refusal.different_parts(a, b) }
+  var places = copy @places
+  places.swap(a, b)
+  @rearrange(places)
+}
+
+// Exchanges two bones, and leaves what hung from them on the skeletons that it was on.
+pub fn Museum.swap_bones(edit self, a: BoneId, b: BoneId) {
+  require a < @crate.size and b < @crate.size
+  claim if fails { identical(self, old self) }
+  claim @crate == old @crate
+
+  if @crate[a].part != @crate[b].part { fail Refusal.different_parts(a, b) }
+  var places = @places.map(place => match place {
+    :socket(holder) if holder == a => Place.socket(b)
+    :socket(holder) if holder == b => Place.socket(a)
+    else => place
+  })
+
+  places.swap(a, b)
+  @rearrange(places)
+}
+
+// Makes a move that changes several joints, if all of them fit.
+fn Museum.rearrange(edit self, take places: List<Place>) {
+  proved require is_uncrowded(@crate, places)
+
+  if places == @places { fail Refusal.nothing_to_do }
+  for id, place in places {
+    if not can_rest(@crate, @stand_count, @crate[id], place) { fail Refusal.misfit(id, place) }
+  }
+
+  @places = places
+}
