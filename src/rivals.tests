@@ -1,0 +1,54 @@
+import ./anatomy { Length, Socket }
+import ./sizes { Share }
+
+// Two beasts that are alike, except that every bone of the second is twice as long. A bone's id is
+// twice its part's position, plus its owner.
+fn twins() -> List<Bone> {
+  lengths: List<Length> = [50, 100]
+  Part.all.flat_map(part => lengths.map(length => {
+    sockets = part.children().map(child => Socket { part: child, shape: :ball })
+    Bone { part, shape: :ball, sockets, length, stain: :ochre }
+  }))
+}
+
+fn true_owners() -> List<Stand> { List.filled_by(16, id => id % 2) }
+
+// Each species is known only by the stain of its spine, and has proportions for these parts.
+fn noted(parts: [Part]) -> List<Species> {
+  var first = Species { name: "A", remarks: [:never_in(:red)] }, second = Species { name: "B" }
+  for part in parts {
+    first.add(:proportion(part, Share { low: 20, high: 25 }))
+    second.add(:proportion(part, Share { low: 20, high: 25 }))
+  }
+
+  [first, second]
+}
+
+fn stained_twins() -> List<Bone> {
+  var crate = twins()
+  crate[1].stain = :red
+  crate
+}
+
+test "without proportions, a skull that fits could be anyone's" {
+  rival = find_rival(stained_twins(), noted([]), true_owners()) else panic("there's a rival")
+  expect rival.map(each => each.bone).sorted() == List.filled_by(16, id => id)
+  expect rival.any(each => each.bone == 4 and each.stand == 1)
+}
+
+test "proportions for the spine and the skull settle it, though the limbs stay open" {
+  expect find_rival(stained_twins(), noted([:skull]), true_owners()) is not none
+  expect find_rival(stained_twins(), noted([:spine, :skull]), true_owners()) is none
+}
+
+test "whole skeletons that could change stands are a rival" {
+  expect find_rival(twins(), noted(Part.all), true_owners()) is not none
+}
+
+test "a skull can be settled through its neck's joint" {
+  var crate = stained_twins()
+  expect find_rival(crate, noted([:spine, :neck]), true_owners()) is not none
+  crate[3].sockets = [Socket { part: :skull, shape: :peg }]
+  crate[5].shape = :peg
+  expect find_rival(crate, noted([:spine, :neck]), true_owners()) is none
+}
