@@ -43,8 +43,8 @@ table usual_share(part: Part) -> (Int, Int) {
   :tail  => (26, 42)
 }
 
-const smallest_body = 380
-const largest_body = 600
+const smallest_body = 400
+const largest_body = 560
 
 pub fn excavate(edit rng: Rng, beast_count: BeastCount) -> Dig {
   // Each joint comes in just two shapes, so some beasts always share one.

@@ -70,6 +70,21 @@ pub fn Museum.skeleton(self, stand: Stand) -> List<BoneId> {
   ids
 }
 
+pub fn Museum.bones_of(self, part: Part) -> List<BoneId> {
+  var ids = List<BoneId>()
+  for id, bone in @crate {
+    if bone.part == part { ids.push(id) }
+  }
+
+  ids
+}
+
+// Returns where this part goes on a stand, or none if the bone that would hold it is missing.
+pub fn Museum.place_for(self, part: Part, stand: Stand) -> Place? {
+  parent = part.parent else return :stand(stand)
+  :socket(try @bones_of(parent).first_where(id => @stand_of(id) == stand))
+}
+
 // Moves a bone, with all that hangs from it.
 pub fn Museum.move_limb(edit self, id: BoneId, place: Place) {
   require id < @crate.size

@@ -17,10 +17,11 @@ pub fn find_rival(crate: [Bone], species: [Species], owners: [Stand]) -> List<Pl
 
   options = allowed_placements(crate, species)
   needs = all_needs(crate.size, species.size)
+  var dead_ends = List.filled(needs.size, 0)
   for id, bone in crate {
     if bone.part != :skull { continue }
     others = options.filter(option => option.bone != id or option.stand != owners[id])
-    if search(crate, others, needs) is some(rival) { return rival }
+    if search(crate, others, needs, edit dead_ends) is some(rival) { return rival }
   }
 
   none
@@ -52,17 +53,48 @@ fn all_needs(bone_count: Size, stand_count: Size) -> List<Need> {
   needs
 }
 
-// Backtracks, always from the need that has the fewest options left.
-fn search(crate: [Bone], options: [Placement], needs: [Need]) -> List<Placement>? {
-  need = needs.min_by(each => options.count(option => option.meets(each))) else return []
+// Finds placements that meet every need, by backtracking.
+fn search(
+  crate: [Bone],
+  options: [Placement],
+  needs: [Need],
+  edit dead_ends: List<Int>,
+) -> List<Placement>? {
+  need = most_pressing(crate.size, options, needs, dead_ends) else return []
   for choice in options {
     if not choice.meets(need) { continue }
     options_left = options.filter(option => can_coexist(crate, choice, option))
     needs_left = needs.filter(each => not choice.meets(each))
-    if search(crate, options_left, needs_left) is some(rest) { return rest + [choice] }
+    if search(crate, options_left, needs_left, edit dead_ends) is some(rest) {
+      return rest + [choice]
+    }
   }
 
+  dead_ends[need.position(crate.size)] += 1
   none
+}
+
+// Picks a need that has few options, and has often been a dead end. Without the second, a search
+// that must fail at the tails tries every way of mounting the arms first, which can take minutes.
+fn most_pressing(bone_count: Size, options: [Placement], needs: [Need], dead_ends: [Int]) -> Need? {
+  var counts = List.filled(dead_ends.size, 0)
+  for option in options {
+    counts[Need.owner(option.bone).position(bone_count)] += 1
+    counts[Need.part(option.stand, option.part).position(bone_count)] += 1
+  }
+
+  needs.min_by(need => {
+    at = need.position(bone_count)
+    if counts[at] <= 1 { F64(counts[at] - 2) } else { F64(counts[at]) / F64(1 + dead_ends[at]) }
+  })
+}
+
+// Returns the need's position in `all_needs`.
+fn Need.position(self, bone_count: Size) -> Int {
+  match self {
+    :owner(id) => id
+    :part(stand, part) => bone_count + stand * Part.all.size + Int(part)
+  }
 }
 
 fn Placement.meets(self, need: Need) -> Bool {

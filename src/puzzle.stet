@@ -1,0 +1,109 @@
+// Makes a puzzle from a seed: the field notes, and the museum's mistaken mounts.
+import random { Rng }
+import ./anatomy { BoneId, Part }
+import ./dig { BeastCount, Dig, pick }
+import ./museum { Museum, Place, Stand }
+import ./notes { Note, Species }
+import ./rivals { Placement }
+import ./verdict { Verdict }
+
+pub data Puzzle { species: List<Species>, owners: List<Stand>, museum: Museum }
+
+// The notes begin with the proportions of each species' spine and this many other parts.
+const opening_proportions = 3
+
+// With this many beasts, the museum may have put whole skeletons on the wrong stands.
+const mislabeling_from = 5
+
+pub fn generate(seed: u32, beast_count: BeastCount) -> Puzzle {
+  var rng = random.new(seed)
+  loop {
+    found = dig.excavate(edit rng, beast_count)
+    species = write_notes(edit rng, found) else continue
+    return Puzzle { species, owners: found.owners, museum: jumble(edit rng, found) }
+  }
+}
+
+// Adds one true note after another, each of which rules out a rival, until there's no rival left.
+// Returns none if the beasts are so alike that no note rules one out.
+fn write_notes(edit rng: Rng, found: Dig) -> List<Species>? {
+  var species = found.beasts.map(beast => opening_notes(edit rng, beast))
+  while rivals.find_rival(found.crate, species, found.owners) is some(rival) {
+    (stand, note) = try rng.choice(refutations(found, species, rival))
+    species[stand].add(note)
+  }
+
+  species
+}
+
+fn opening_notes(edit rng: Rng, beast: dig.Beast) -> Species {
+  parts = rng.sample(Part.all.filter(part => part != :spine), opening_proportions)
+  var species = Species { name: beast.name }
+  for fact in beast.facts {
+    if fact is :proportion(part, _) and (part == :spine or parts.has(part)) { species.add(fact) }
+  }
+
+  species
+}
+
+// Lists the facts that would fail one of the rival's skeletons if they were in the notes.
+fn refutations(found: Dig, species: [Species], rival: [Placement]) -> List<(Stand, Note)> {
+  var refuting = List<(Stand, Note)>()
+  for stand, beast in found.beasts {
+    skeleton = rival.filter(each => each.stand == stand).map(each => each.bone)
+    for fact in beast.facts {
+      var amended = copy species[stand]
+      amended.add(fact)
+      if not verdict.judge(amended, found.crate, skeleton).passes() { refuting.push((stand, fact)) }
+    }
+  }
+
+  refuting
+}
+
+// Mounts every bone on its owner.
+fn true_museum(found: Dig) -> Museum {
+  var mounted = Museum(found.crate, found.beasts.size)
+  for id, bone in found.crate {
+    place = mounted.place_for(bone.part, found.owners[id]) else panic("holders come first")
+    mounted.move_limb(id, place) catch _ { panic("a beast's own bones fit together") }
+  }
+
+  mounted
+}
+
+// Makes the museum's mistakes by the player's own moves, so every bone still fits its socket.
+fn jumble(edit rng: Rng, found: Dig) -> Museum {
+  var mounted = true_museum(found), swaps = 0
+  movable = Part.all.filter(part => part != :spine or found.beasts.size >= mislabeling_from)
+  while swaps < 2 * found.beasts.size or not has_wrong_head(mounted, found.owners) {
+    alike = mounted.bones_of(pick(edit rng, movable))
+    (a, b) = (pick(edit rng, alike), pick(edit rng, alike))
+
+    // A swap that doesn't fit is refused, and another is tried.
+    (if rng.chance(0.5) { mounted.swap_limbs(a, b) } else { mounted.swap_bones(a, b) }) catch _ {
+      continue
+    }
+
+    swaps += 1
+  }
+
+  mounted
+}
+
+fn has_wrong_head(mounted: Museum, owners: [Stand]) -> Bool {
+  mounted.bones_of(:skull).any(id => mounted.stand_of(id) is some(stand) and stand != owners[id])
+}
+
+pub fn Puzzle.verdict(self, stand: Stand) -> Verdict {
+  verdict.judge(@species[stand], @museum.crate, @museum.skeleton(stand))
+}
+
+pub fn Puzzle.is_solved(self) -> Bool {
+  if @museum.places.has(:bench) { return false }
+  for stand in 0..@species.size {
+    if not @verdict(stand).passes() { return false }
+  }
+
+  true
+}
