@@ -1,5 +1,7 @@
 import cli
 import ./dig { BeastCount }
+import ./explain
+import ./notebook
 import ./outline
 import ./puzzle
 
@@ -19,8 +21,9 @@ fn main() -> u8 {
   seed = options.seed else u32(Random.below(random_seeds))
   made = puzzle.generate(seed, options.beasts)
   Console.print("THE WRONG HEAD")
+  for line in notebook.page(made.species) { Console.print(line) }
   for stand in 0..options.beasts {
-    for line in outline.skeleton(made, stand) { Console.print(line) }
+    for line in outline.skeleton(made, stand) + explain.verdict(made, stand) { Console.print(line) }
   }
 
   0
