@@ -15,12 +15,18 @@ const opening_proportions = 3
 // With this many beasts, the museum may have put whole skeletons on the wrong stands.
 const mislabeling_from = 5
 
+// Some crates have no skull that could be mounted wrongly and be given away by its size.
+const jumbles_per_dig = 20
+
 pub fn generate(seed: u32, beast_count: BeastCount) -> Puzzle {
   var rng = random.new(seed)
   loop {
     found = dig.excavate(edit rng, beast_count)
     species = write_notes(edit rng, found) else continue
-    return Puzzle { species, owners: found.owners, museum: jumble(edit rng, found) }
+    for _ in 0..jumbles_per_dig {
+      made = Puzzle { species, owners: found.owners, museum: jumble(edit rng, found) }
+      if made.shows_a_wrong_head() { return made }
+    }
   }
 }
 
@@ -76,7 +82,7 @@ fn true_museum(found: Dig) -> Museum {
 fn jumble(edit rng: Rng, found: Dig) -> Museum {
   var mounted = true_museum(found), swaps = 0
   movable = Part.all.filter(part => part != :spine or found.beasts.size >= mislabeling_from)
-  while swaps < 2 * found.beasts.size or not has_wrong_head(mounted, found.owners) {
+  while swaps < 2 * found.beasts.size {
     alike = mounted.bones_of(pick(edit rng, movable))
     (a, b) = (pick(edit rng, alike), pick(edit rng, alike))
 
@@ -91,8 +97,19 @@ fn jumble(edit rng: Rng, found: Dig) -> Museum {
   mounted
 }
 
-fn has_wrong_head(mounted: Museum, owners: [Stand]) -> Bool {
-  mounted.bones_of(:skull).any(id => mounted.stand_of(id) is some(stand) and stand != owners[id])
+// A wrong head is one of the two bones in a clash of sizes, which gives the player a place to
+// begin.
+fn Puzzle.shows_a_wrong_head(self) -> Bool {
+  for stand in 0..@species.size {
+    :clash(small, large) = @verdict(stand).sizing else continue
+    if @is_wrong_head(small.bone) or @is_wrong_head(large.bone) { return true }
+  }
+
+  false
+}
+
+pub fn Puzzle.is_wrong_head(self, id: BoneId) -> Bool {
+  @museum.crate[id].part == :skull and @museum.stand_of(id) is some(stand) and stand != @owners[id]
 }
 
 pub fn Puzzle.verdict(self, stand: Stand) -> Verdict {

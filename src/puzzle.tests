@@ -23,6 +23,16 @@ test "a puzzle is won by giving every bone to its owner" (seed: u32, count: Beas
   expect puzzle.is_solved()
 }
 
+test "the first screen explains a wrong head by its size" (seed: u32) {
+  puzzle = generate(seed, 3)
+  expect puzzle.museum.bones_of(:skull).any(id => {
+    stand = puzzle.museum.stand_of(id) else panic("every bone is mounted")
+    stand != puzzle.owners[id]
+      and puzzle.verdict(stand).sizing is :clash(small, large)
+      and (small.bone == id or large.bone == id)
+  })
+}
+
 test "a seed always makes the same puzzle" {
   expect generate(7, 4) == generate(7, 4) and generate(7, 4) != generate(8, 4)
 }
