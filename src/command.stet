@@ -1,0 +1,61 @@
+// Reads a line that the player typed.
+import ./anatomy { BoneId }
+import ./museum { Museum, Stand }
+
+// Whether a move takes along what hangs from the bone.
+pub type Reach = limb | alone
+
+pub type Target = stand(Stand) | bone(BoneId)
+
+pub type Move = swap(BoneId, BoneId, Reach) | detach(BoneId, Reach) | attach(BoneId, Target)
+
+pub type Command = move(Move) | look(Stand?) | notes | help | quit
+
+pub type Mistake = unknown_command | usage(Verb) | no_such_bone | no_such_stand
+
+pub table Verb | usage: Str         | purpose: Str {
+  swap         | "swap 7 8 [alone]" | "exchange two limbs, or just those two bones"
+  detach       | "detach 7 [alone]" | "put a limb on the bench, or just that bone"
+  attach       | "attach 7 to A|4"  | "put a limb on skeleton A, or on bone 4"
+  look         | "look [A]"         | "show every skeleton, or one"
+  notes        | "notes"            | "read the field notes"
+  help         | "help"             | "show the rules and these commands"
+  quit         | "quit"             | "give up"
+}
+
+// Returns none for a blank line. Every bone and stand in the result is one of the museum's.
+pub fn parse(line: Str, museum: Museum) -> Command? {
+  lowered = line.lower_ascii()
+  words = lowered.words().list()
+  verb = Verb.from_name(try words.first()) else fail Mistake.unknown_command
+  match (verb, words[1..].filter(word => word != "to" and word != "with")) {
+    (:swap, [a, b]) => :move(:swap(bone(a, museum), bone(b, museum), :limb))
+    (:swap, [a, b, "alone"]) => :move(:swap(bone(a, museum), bone(b, museum), :alone))
+    (:detach, [id]) => :move(:detach(bone(id, museum), :limb))
+    (:detach, [id, "alone"]) => :move(:detach(bone(id, museum), :alone))
+    (:attach, [id, onto]) => :move(:attach(bone(id, museum), target(onto, museum)))
+    (:look, []) => :look(none)
+    (:look, [letter]) => :look(stand(letter, museum))
+    (:notes, []) => :notes
+    (:help, []) => :help
+    (:quit, []) => :quit
+    else => fail Mistake.usage(verb)
+  }
+}
+
+fn bone(word: Str, museum: Museum) -> BoneId {
+  number = word.to_int() else fail Mistake.no_such_bone
+  if not 1 <= number <= museum.crate.size { fail Mistake.no_such_bone }
+  number - 1
+}
+
+fn stand(word: Str, museum: Museum) -> Stand {
+  [letter] = word.bytes else fail Mistake.no_such_stand
+  position = Int(letter) - 'a'
+  if not 0 <= position < museum.stand_count { fail Mistake.no_such_stand }
+  position
+}
+
+fn target(word: Str, museum: Museum) -> Target {
+  if word.to_int() is none { :stand(stand(word, museum)) } else { :bone(bone(word, museum)) }
+}

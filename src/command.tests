@@ -1,0 +1,29 @@
+import ./samples { swapped_heads }
+
+fn typed(line: Str) -> Command? { parse(line, swapped_heads().museum) }
+
+test "moves are read in any case, with or without their small words" {
+  expect typed("swap 1 16") == :move(:swap(0, 15, :limb))
+  expect typed("  SWAP 5\twith 6 Alone ") == :move(:swap(4, 5, :alone))
+  expect typed("detach 3") == :move(:detach(2, :limb))
+  expect typed("detach 3 alone") == :move(:detach(2, :alone))
+  expect typed("attach 5 to B") == :move(:attach(4, :stand(1)))
+  expect typed("attach 5 3") == :move(:attach(4, :bone(2)))
+  expect typed("look a") == :look(0) and typed("look") == :look(none)
+  expect typed(" ") is none
+}
+
+test "a bone that isn't in the crate is refused" {
+  word = each("0", "17", "-1", "99999999999999999999", "skull", "é")
+  expect typed("detach {word}") fails :no_such_bone
+}
+
+test "a stand that isn't in the hall is refused" {
+  expect typed("attach 5 to {each("c", "ab", "`", "é")}") fails :no_such_stand
+}
+
+test "other mistakes say which command was meant" {
+  expect typed("dance") fails :unknown_command
+  expect typed("swap 1") fails :usage(:swap)
+  expect typed("detach 1 2") fails :usage(:detach)
+}
