@@ -43,3 +43,8 @@ pub fn paragraph(text: Str, lead: Str = "") -> List<Text> {
 pub fn columns(rows: [List<Text>], alignments: [unicode.Align] = []) -> List<Text> {
   unicode.format_table(rows, alignments).lines().map(line => Text(line.trim_end()))
 }
+
+// Puts a blank line between the sections that have anything in them.
+pub fn spaced(sections: [List<Text>]) -> List<Text> {
+  sections.filter(section => not section.is_empty()).join([""])
+}

@@ -1,0 +1,144 @@
+// Answers each line that the player types, with the lines to print.
+import ./anatomy { Bone, BoneId }
+import ./command { Command, Mistake, Move, Verb }
+import ./explain
+import ./museum { Museum, Place, Refusal, Stand }
+import ./notebook
+import ./outline
+import ./puzzle { Puzzle }
+import ./wording { bone_name, capitalized, paragraph, stand_letter }
+
+pub type Game { puzzle: Puzzle, moves: Int = 0, pub readonly is_over: Bool = false }
+
+// The bone that would hold this one isn't on the stand.
+data NoHolder { bone: BoneId, stand: Stand }
+
+const story = "The museum mounted these beasts from one jumbled crate. Every bone fits its socket, "
+  + "but at least one beast wears the wrong head. Move the bones until every skeleton passes."
+
+const rules = "A skeleton passes when it has every part, its stains could come from one carcass, "
+  + "nothing in it goes against the field notes, and one body size agrees with all its bones. "
+  + "A ? means that the notes don't say, so any length will do. A joint's shape is in parentheses, "
+  + "and a bone only fits a socket of its own shape. Beware: a skeleton can pass while it wears a "
+  + "bone that another one needs."
+
+pub fn Game.new(take puzzle: Puzzle) -> Game { Game { puzzle } }
+
+pub fn Game.opening(self) -> List<Text> {
+  hint = paragraph("Try \"swap\" with the numbers of two skulls, or \"help\".")
+  wording.spaced([paragraph(story), notebook.page(@puzzle.species), @show(_ => true), hint])
+}
+
+pub fn Game.respond(edit self, line: Str) -> List<Text> {
+  typed = command.parse(line, @puzzle.museum) catch e { return paragraph(@mistake_text(e)) }
+  match typed else return [] {
+    :move(move) => @play(move)
+    :look(some(stand)) => @report(stand)
+    :look(none) => @show(_ => true)
+    :notes => notebook.page(@puzzle.species)
+    :help => help()
+    :quit => {
+      @is_over = true
+      ["The museum opens as it is."]
+    }
+  }
+}
+
+fn Game.play(edit self, move: Move) -> List<Text> {
+  before = copy @puzzle.museum
+  apply(edit @puzzle.museum, move) catch e {
+    return paragraph(match e {
+      Refusal(refusal) => refusal_text(before.crate, refusal)
+      NoHolder(missing) => no_holder_text(before.crate, missing)
+    })
+  }
+
+  @moves += 1
+  changes = @show(stand => @puzzle.museum.skeleton(stand) != before.skeleton(stand))
+  if not @puzzle.is_solved() { return changes }
+
+  @is_over = true
+  wording.spaced([changes, @ending()])
+}
+
+fn apply(edit mounted: Museum, move: Move) {
+  match move {
+    :swap(a, b, :limb) => mounted.swap_limbs(a, b)
+    :swap(a, b, :alone) => mounted.swap_bones(a, b)
+    :detach(id, :limb) => mounted.move_limb(id, :bench)
+    :detach(id, :alone) => mounted.detach_bone(id)
+    :attach(id, :bone(holder)) => mounted.move_limb(id, :socket(holder))
+    :attach(id, :stand(stand)) => {
+      place = mounted.place_for(mounted.crate[id].part, stand)
+        else fail NoHolder { bone: id, stand }
+      mounted.move_limb(id, place)
+    }
+  }
+}
+
+// Shows some of the skeletons, then the bench, and then how all of the skeletons are doing.
+fn Game.show(self, is_wanted: fn(Stand) -> Bool) -> List<Text> {
+  var sections = List<List<Text>>(), marks = List<Text>()
+  for stand in 0..@puzzle.species.size {
+    if is_wanted(stand) { sections.push(@report(stand)) }
+    marks.push("{stand_letter(stand)} {if @puzzle.verdict(stand).passes() { "✓" } else { "✗" }}")
+  }
+
+  sections.push(outline.bench(@puzzle.museum))
+  sections.push(["Skeletons:  {marks.join("   ")}"])
+  wording.spaced(sections)
+}
+
+fn Game.report(self, stand: Stand) -> List<Text> {
+  outline.skeleton(@puzzle, stand) + explain.verdict(@puzzle, stand)
+}
+
+fn Game.ending(self) -> List<Text> {
+  mounted = @puzzle.museum
+  var lines: List<Text> = ["Every skeleton passes, and every beast has its own head."]
+  for id in mounted.bones_of(:skull).sorted_by(id => @puzzle.owners[id]) {
+    lines.push("  The {@puzzle.species[@puzzle.owners[id]].name} was {mounted.crate[id].look}.")
+  }
+
+  lines.push("You restored the hall in {@moves.with_noun("move", "moves")}.")
+  lines
+}
+
+fn help() -> List<Text> {
+  rows: List<List<Text>> = Verb.all.map(verb => ["  {verb.usage}", verb.purpose])
+  limbs = paragraph("Name a bone by its number. A limb is a bone with all that hangs from it.")
+  wording.spaced([paragraph(rules), limbs + wording.columns(rows)])
+}
+
+fn Game.mistake_text(self, mistake: Mistake) -> Text {
+  match mistake {
+    :unknown_command => "That isn't a command. Type \"help\" for a list."
+    :usage(verb) => "Type \"{verb.usage}\" to {verb.purpose}."
+    :no_such_bone => "Name a bone by its number, from 1 to {@puzzle.museum.crate.size}."
+    :no_such_stand =>
+      "Name a skeleton by its letter, from A to {stand_letter(@puzzle.species.size - 1)}."
+  }
+}
+
+fn refusal_text(crate: [Bone], refusal: Refusal) -> Text {
+  capitalized(match refusal {
+    :misfit(id, place) => misfit_text(crate, id, place)
+    :occupied(id) => "{bone_name(crate, id)} is already there. Detach it first, or swap the two."
+    :different_parts(a, b) => "{bone_name(crate, a)} and {bone_name(crate, b)} are different parts."
+    :nothing_to_do => "that wouldn't change anything."
+  })
+}
+
+fn misfit_text(crate: [Bone], id: BoneId, place: Place) -> Text {
+  (bone, name) = (crate[id], bone_name(crate, id))
+  :socket(holder) = place else return "{name} can't rest on a stand."
+  socket = crate[holder].sockets.first_where(each => each.part == bone.part)
+    else return "{bone_name(crate, holder)} has no socket for {name}."
+  "{name} has a {bone.shape.name} joint, and won't fit the {socket.shape.name} socket of "
+    + "{bone_name(crate, holder)}."
+}
+
+fn no_holder_text(crate: [Bone], missing: NoHolder) -> Text {
+  parent = crate[missing.bone].part.parent else panic("a spine needs no holder")
+  "{stand_letter(missing.stand)} has no {parent.name} to hold {bone_name(crate, missing.bone)}."
+}

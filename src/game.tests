@@ -1,0 +1,82 @@
+import ./samples { swapped_heads }
+
+fn Game.say(edit self, line: Str) -> Text { @respond(line).join(" ") }
+
+test "swapping the heads wins" {
+  var game = Game(swapped_heads())
+  lines = game.respond("swap 5 6")
+  expect game.is_over
+  expect lines.last_items(6) == [
+    "Skeletons:  A ✓   B ✓",
+    "",
+    "Every skeleton passes, and every beast has its own head.",
+    "  The Aldrodon was domed.",
+    "  The Brumopus was horned.",
+    "You restored the hall in 1 move.",
+  ]
+}
+
+test "the game isn't won until the last bone is back on" {
+  var game = Game(swapped_heads())
+  for line in ["detach 3", "detach 6 alone", "attach 5 to 3", "attach 6 to B", "detach 16"] {
+    expect game.say(line).contains("On the bench")
+  }
+
+  expect game.say("attach 3 to A").ends_with("A ✓   B ✗") and not game.is_over
+  expect game.say("attach 16 to B").ends_with("in 7 moves.") and game.is_over
+}
+
+test "a move shows only the skeletons that it changed" {
+  var game = Game(swapped_heads())
+  answer = game.say("detach 16")
+  expect answer.contains("Brumopus") and not answer.contains("Aldrodon")
+}
+
+test "a refused move says why" {
+  var game = Game(swapped_heads())
+  expect game.say("swap 15 16")
+    == "Tail 15 has a hinge joint, and won't fit the peg socket of spine 2."
+  expect game.say("attach 5 to A")
+    == "Horned skull 6 is already there. Detach it first, or swap the two."
+  expect game.say("attach 5 to 15") == "Tail 15 has no socket for domed skull 5."
+  expect game.say("swap 1 3") == "Spine 1 and neck 3 are different parts."
+  expect game.say("swap 1 1") == "That wouldn't change anything."
+  expect game.say("detach 17") == "Name a bone by its number, from 1 to 16."
+  expect game.say("look c") == "Name a skeleton by its letter, from A to B."
+  expect game == Game(swapped_heads())
+
+  _ = game.respond("detach 3")
+  expect game.say("attach 5 to A") == "A has no neck to hold domed skull 5."
+}
+
+type Number = Int where 1 <= it <= 24
+
+fn typed(step: (Verb, Number, Number, Bool)) -> Text {
+  (verb, a, b, is_other_form) = step
+  alike = (a - 1) / 3 * 3 + b % 3 + 1
+  match verb {
+    :swap => "swap {a} {alike} {if is_other_form { "alone" } else { "" }}"
+    :detach => "detach {a} {if is_other_form { "alone" } else { "" }}"
+    :attach if is_other_form => "attach {a} to {b}"
+    :attach => "attach {a} to {stand_letter(b % 3)}"
+    else => verb.name
+  }
+}
+
+test "whatever is played, the outlines show every bone exactly once" (
+  seed: u8,
+  steps: List<(Verb, Number, Number, Bool)>,
+) {
+  var game = Game(puzzle.generate(seed, 3))
+  for step in steps { _ = game.respond(typed(step)) }
+  drawn = game.respond("look").filter(line => line.contains(" cm  "))
+  expect drawn.size == 24
+  for id in 0..24 {
+    expect drawn.count(line => line.contains(" {bone_name(game.puzzle.museum.crate, id)} ")) == 1
+  }
+}
+
+test "any line is answered without control characters" (line: Text) {
+  var game = Game(swapped_heads())
+  expect game.say(line).char_list().all(c => not c.is_unsafe_to_print())
+}
