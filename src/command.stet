@@ -1,5 +1,5 @@
 // Reads a line that the player typed.
-import ./anatomy { BoneId }
+import ./anatomy { BoneId, Part }
 import ./museum { Museum, Stand }
 
 // Whether a move takes along what hangs from the bone.
@@ -9,15 +9,16 @@ pub type Target = stand(Stand) | bone(BoneId)
 
 pub type Move = swap(BoneId, BoneId, Reach) | detach(BoneId, Reach) | attach(BoneId, Target)
 
-pub type Command = move(Move) | look(Stand?) | notes | help | quit
+pub type Command = move(Move) | look(Stand?) | measure(Part) | notes | help | quit
 
-pub type Mistake = unknown_command | usage(Verb) | no_such_bone | no_such_stand
+pub type Mistake = unknown_command | usage(Verb) | no_such_bone | no_such_stand | no_such_part
 
 pub table Verb | usage: Str         | purpose: Str {
   swap         | "swap 7 8 [alone]" | "exchange two limbs, or just those two bones"
   detach       | "detach 7 [alone]" | "put a limb on the bench, or just that bone"
   attach       | "attach 7 to A|4"  | "put a limb on skeleton A, or on bone 4"
   look         | "look [A]"         | "show every skeleton, or one"
+  measure      | "measure skull|7"  | "see the size each skull implies on each species"
   notes        | "notes"            | "read the field notes"
   help         | "help"             | "show the rules and these commands"
   quit         | "quit"             | "give up"
@@ -36,6 +37,7 @@ pub fn parse(line: Str, museum: Museum) -> Command? {
     (:attach, [id, onto]) => :move(:attach(bone(id, museum), target(onto, museum)))
     (:look, []) => :look(none)
     (:look, [letter]) => :look(stand(letter, museum))
+    (:measure, [what]) => :measure(part(what, museum))
     (:notes, []) => :notes
     (:help, []) => :help
     (:quit, []) => :quit
@@ -58,4 +60,11 @@ fn stand(word: Str, museum: Museum) -> Stand {
 
 fn target(word: Str, museum: Museum) -> Target {
   if word.to_int() is none { :stand(stand(word, museum)) } else { :bone(bone(word, museum)) }
+}
+
+// A part is named by its own name, or by the number of any such bone.
+fn part(word: Str, museum: Museum) -> Part {
+  if word.to_int() is not none { return museum.crate[bone(word, museum)].part }
+  Part.all.first_where(each => word == each.name or word == each.plural)
+    else fail Mistake.no_such_part
 }

@@ -27,3 +27,8 @@ test "other mistakes say which command was meant" {
   expect typed("swap 1") fails :usage(:swap)
   expect typed("detach 1 2") fails :usage(:detach)
 }
+
+test "a part is measured by its name, or by a bone's number" {
+  expect typed("measure {each("foot", "feet", "13")}") == :measure(:foot)
+  expect typed("measure wing") fails :no_such_part
+}

@@ -1,5 +1,5 @@
 // Answers each line that the player types, with the lines to print.
-import ./anatomy { Bone, BoneId }
+import ./anatomy { Bone, BoneId, Part }
 import ./command { Command, Mistake, Move, Verb }
 import ./explain
 import ./museum { Museum, Place, Refusal, Stand }
@@ -25,7 +25,7 @@ const rules = "A skeleton passes when it has every part, its stains could come f
 pub fn Game.new(take puzzle: Puzzle) -> Game { Game { puzzle } }
 
 pub fn Game.opening(self) -> List<Text> {
-  hint = paragraph("Try \"swap\" with the numbers of two skulls, or \"help\".")
+  hint = paragraph("Try \"measure skull\", then \"swap\" and two bones' numbers. Or type \"help\".")
   wording.spaced([paragraph(story), notebook.page(@puzzle.species), @show(_ => true), hint])
 }
 
@@ -35,6 +35,7 @@ pub fn Game.respond(edit self, line: Str) -> List<Text> {
     :move(move) => @play(move)
     :look(some(stand)) => @report(stand)
     :look(none) => @show(_ => true)
+    :measure(part) => notebook.comparison(@puzzle.species, @puzzle.museum, part)
     :notes => notebook.page(@puzzle.species)
     :help => help()
     :quit => {
@@ -114,6 +115,8 @@ fn Game.mistake_text(self, mistake: Mistake) -> Text {
   match mistake {
     :unknown_command => "That isn't a command. Type \"help\" for a list."
     :usage(verb) => "Type \"{verb.usage}\" to {verb.purpose}."
+    :no_such_part =>
+      "You can measure a {wording.listed(Part.all.map(part => Text(part.name)), "or")}."
     :no_such_bone => "Name a bone by its number, from 1 to {@puzzle.museum.crate.size}."
     :no_such_stand =>
       "Name a skeleton by its letter, from A to {stand_letter(@puzzle.species.size - 1)}."

@@ -1,5 +1,6 @@
-// Prints the field notes.
-import ./anatomy { Part, Stain }
+// Prints the field notes, and what they imply about the bones.
+import ./anatomy { Bone, BoneId, Part, Stain }
+import ./museum { Museum }
 import ./notes { Remark, Species }
 import ./wording { paragraph, stand_letter }
 
@@ -29,4 +30,28 @@ pub fn remark(name: Str, noted: Remark) -> Text {
     :never_in(stain) => "No {name} bone lay in the {stain.name} {stain.layer}."
     :jointed(part, shape) => "Every {name} {part.name} hung from a {shape.name} joint."
   }
+}
+
+// Tries every bone of one part on every species.
+pub fn comparison(species: [Species], mounted: Museum, part: Part) -> List<Text> {
+  var header: List<Text> = ["#", "on", "cm", "stain", "joint"]
+  for stand in 0..species.size { header.push("as {stand_letter(stand)}") }
+
+  var rows: List<List<Text>> = [header]
+  for id in mounted.bones_of(part) {
+    bone = mounted.crate[id]
+    on = mounted.stand_of(id).map(stand => "{stand_letter(stand)}") else "-"
+    facts: List<Text> = ["{id + 1}", on, "{bone.length}", bone.stain.name, bone.shape.name]
+    rows.push(facts + species.map(each => trial(each, id, bone)))
+  }
+
+  paragraph(
+    "The body size that each {part.name} implies, in cm. A ? allows any size, and \"no\" goes against the notes."
+  ) + wording.columns(rows, [:right, :left, :right])
+}
+
+fn trial(species: Species, id: BoneId, bone: Bone) -> Text {
+  if not species.allows(bone) { return "no" }
+  measurement = species.measure(id, bone) else return "?"
+  wording.range_text(measurement.sizes())
 }

@@ -14,3 +14,16 @@ test "the notes give a table of proportions, and then the remarks" {
     "* No Brumopus bone lay in the black shale.",
   ]
 }
+
+test "a comparison tries each bone on each species" {
+  var sample = swapped_heads()
+  sample.museum.move_limb(4, :bench)
+  expect comparison(sample.species, sample.museum, :skull).last_items(3) == [
+    "#  on   cm  stain  joint  as A     as B",
+    "5  -    50  ochre  ball   200-227  200-227",
+    "6  A   100  ochre  ball   400-454  400-454",
+  ]
+
+  expect comparison(sample.species, sample.museum, :tail).last_items(2)
+    == ["15  A    50  ochre  hinge  ?     ?", "16  B   100  ochre  peg    no    ?"]
+}
