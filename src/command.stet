@@ -9,7 +9,7 @@ pub type Target = stand(Stand) | bone(BoneId)
 
 pub type Move = swap(BoneId, BoneId, Reach) | detach(BoneId, Reach) | attach(BoneId, Target)
 
-pub type Command = move(Move) | look(Stand?) | measure(Part) | notes | help | quit
+pub type Command = move(Move) | look(Stand?) | measure(Part) | notes | undo | hint | help | quit
 
 pub type Mistake = unknown_command | usage(Verb) | no_such_bone | no_such_stand | no_such_part
 
@@ -17,9 +17,11 @@ pub table Verb | usage: Str         | purpose: Str {
   swap         | "swap 7 8 [alone]" | "exchange two limbs, or just those two bones"
   detach       | "detach 7 [alone]" | "put a limb on the bench, or just that bone"
   attach       | "attach 7 to A|4"  | "put a limb on skeleton A, or on bone 4"
+  undo         | "undo"             | "take back a move"
   look         | "look [A]"         | "show every skeleton, or one"
   measure      | "measure skull|7"  | "see the size each skull implies on each species"
   notes        | "notes"            | "read the field notes"
+  hint         | "hint"             | "learn the owner of one misplaced bone"
   help         | "help"             | "show the rules and these commands"
   quit         | "quit"             | "give up"
 }
@@ -39,6 +41,8 @@ pub fn parse(line: Str, museum: Museum) -> Command? {
     (:look, [letter]) => :look(stand(letter, museum))
     (:measure, [what]) => :measure(part(what, museum))
     (:notes, []) => :notes
+    (:undo, []) => :undo
+    (:hint, []) => :hint
     (:help, []) => :help
     (:quit, []) => :quit
     else => fail Mistake.usage(verb)

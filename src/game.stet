@@ -8,7 +8,11 @@ import ./outline
 import ./puzzle { Puzzle }
 import ./wording { bone_name, capitalized, paragraph, stand_letter }
 
-pub type Game { puzzle: Puzzle, moves: Int = 0, pub readonly is_over: Bool = false }
+pub type Game {
+  puzzle: Puzzle,
+  history: List<Museum> = [],  // The hall before each move that hasn't been taken back.
+  pub readonly is_over: Bool = false,
+}
 
 // The bone that would hold this one isn't on the stand.
 data NoHolder { bone: BoneId, stand: Stand }
@@ -25,8 +29,9 @@ const rules = "A skeleton passes when it has every part, its stains could come f
 pub fn Game.new(take puzzle: Puzzle) -> Game { Game { puzzle } }
 
 pub fn Game.opening(self) -> List<Text> {
-  hint = paragraph("Try \"measure skull\", then \"swap\" and two bones' numbers. Or type \"help\".")
-  wording.spaced([paragraph(story), notebook.page(@puzzle.species), @show(_ => true), hint])
+  advice =
+    paragraph("Try \"measure skull\", then \"swap\" and two bones' numbers. Or type \"help\".")
+  wording.spaced([paragraph(story), notebook.page(@puzzle.species), @show(_ => true), advice])
 }
 
 pub fn Game.respond(edit self, line: Str) -> List<Text> {
@@ -37,6 +42,8 @@ pub fn Game.respond(edit self, line: Str) -> List<Text> {
     :look(none) => @show(_ => true)
     :measure(part) => notebook.comparison(@puzzle.species, @puzzle.museum, part)
     :notes => notebook.page(@puzzle.species)
+    :undo => @undo()
+    :hint => paragraph(@hint())
     :help => help()
     :quit => {
       @is_over = true
@@ -54,8 +61,8 @@ fn Game.play(edit self, move: Move) -> List<Text> {
     })
   }
 
-  @moves += 1
-  changes = @show(stand => @puzzle.museum.skeleton(stand) != before.skeleton(stand))
+  changes = @show_changes(before)
+  @history.push(before)
   if not @puzzle.is_solved() { return changes }
 
   @is_over = true
@@ -75,6 +82,29 @@ fn apply(edit mounted: Museum, move: Move) {
       mounted.move_limb(id, place)
     }
   }
+}
+
+fn Game.undo(edit self) -> List<Text> {
+  earlier = @history.pop() else return ["There's no move to take back."]
+  undone = replace(edit @puzzle.museum, earlier)
+  @show_changes(undone)
+}
+
+// The skulls are the point of the puzzle, so they're given away last.
+fn Game.hint(self) -> Text {
+  mounted = @puzzle.museum
+  parts = Part.all.sorted_by(part => part == :skull)
+  id = parts
+      .flat_map(part => mounted.bones_of(part))
+      .first_where(id => mounted.stand_of(id) != @puzzle.owners[id])
+    else return "Every bone is on its owner."
+  owner = @puzzle.owners[id]
+  "An old photograph of the dig shows {bone_name(mounted.crate, id)} in the "
+    + "{@puzzle.species[owner].name} ({stand_letter(owner)})."
+}
+
+fn Game.show_changes(self, before: Museum) -> List<Text> {
+  @show(stand => @puzzle.museum.skeleton(stand) != before.skeleton(stand))
 }
 
 // Shows some of the skeletons, then the bench, and then how all of the skeletons are doing.
@@ -101,7 +131,7 @@ fn Game.ending(self) -> List<Text> {
     lines.push("  The {@puzzle.species[@puzzle.owners[id]].name} was {mounted.crate[id].look}.")
   }
 
-  lines.push("You restored the hall in {@moves.with_noun("move", "moves")}.")
+  lines.push("You restored the hall in {@history.size.with_noun("move", "moves")}.")
   lines
 }
 

@@ -49,6 +49,23 @@ test "a refused move says why" {
   expect game.say("attach 5 to A") == "A has no neck to hold domed skull 5."
 }
 
+test "undo takes back moves, and not refusals" {
+  var game = Game(swapped_heads())
+  for line in ["detach 3 alone", "swap 15 16", "swap 1 2", "undo", "undo"] {
+    _ = game.respond(line)
+  }
+
+  expect game == Game(swapped_heads())
+  expect game.say("undo") == "There's no move to take back."
+}
+
+test "a hint names a skull only when the other bones are right" {
+  var game = Game(swapped_heads())
+  expect game.say("hint") == "An old photograph of the dig shows domed skull 5 in the Aldrodon (A)."
+  _ = game.respond("detach 16")
+  expect game.say("hint") == "An old photograph of the dig shows tail 16 in the Brumopus (B)."
+}
+
 type Number = Int where 1 <= it <= 24
 
 fn typed(step: (Verb, Number, Number, Bool)) -> Text {
