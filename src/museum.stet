@@ -54,14 +54,38 @@ pub fn Museum.occupant(self, place: Place, part: Part) -> BoneId? {
   none
 }
 
+// No bone is more than two joints from its spine.
+pub spec fn Museum.stand_under(self, id: Int) -> Stand? {
+  if @below(@below(@places.get(id) else :bench)) is :stand(stand) { stand } else { none }
+}
+
+spec fn Museum.below(self, place: Place) -> Place {
+  if place is :socket(holder) { @places.get(holder) else :bench } else { place }
+}
+
 // Returns none if the bone is on the bench, alone or in a limb.
 pub fn Museum.stand_of(self, id: BoneId) -> Stand? {
+  require id < @crate.size
+  claim result == @stand_under(id)
+
   var place = @places[id]
-  while place is :socket(holder) { place = @places[holder] }
+  while place is :socket(holder) {
+    invariant place == @places[id]
+      or place == @below(@places[id])
+      or place == @below(@below(@places[id]))
+
+    place = @places[holder]
+  }
+
   if place is :stand(stand) { stand } else { none }
 }
 
 pub fn Museum.skeleton(self, stand: Stand) -> List<BoneId> {
+  claim every id in result { id < @crate.size and @stand_under(id) == stand }
+  claim every id in 0..@crate.size {
+    if @stand_under(id) == stand { result.has(id) }
+  }
+
   var ids = List<BoneId>()
   for id in 0..@crate.size {
     if @stand_of(id) == stand { ids.push(id) }

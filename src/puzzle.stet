@@ -18,7 +18,26 @@ const mislabeling_from = 5
 // Some crates have no skull that could be mounted wrongly and be given away by its size.
 const jumbles_per_dig = 20
 
+spec fn is_fair(puzzle: Puzzle) -> Bool {
+  puzzle.museum.stand_count == puzzle.species.size
+    and rivals.settles_skulls(puzzle.museum.crate, puzzle.species, puzzle.owners)
+}
+
+// This bone is a skull, and is mounted on a beast that isn't its owner.
+spec fn wears_wrongly(puzzle: Puzzle, id: Int) -> Bool {
+  puzzle.museum.crate.get(id) is some(bone)
+    and bone.part == :skull
+    and puzzle.museum.stand_under(id) is some(stand)
+    and puzzle.owners.get(id) != stand
+}
+
 pub fn generate(seed: u32, beast_count: BeastCount) -> Puzzle {
+  // The evidence leaves each skull only one possible owner.
+  claim is_fair(result)
+
+  // At least one beast wears the wrong head.
+  claim any id in 0..result.museum.crate.size { wears_wrongly(result, id) }
+
   var rng = random.new(seed)
   loop {
     found = dig.excavate(edit rng, beast_count)
@@ -33,6 +52,10 @@ pub fn generate(seed: u32, beast_count: BeastCount) -> Puzzle {
 // Adds one true note after another, each of which rules out a rival, until there's no rival left.
 // Returns none if the beasts are so alike that no note rules one out.
 fn write_notes(edit rng: Rng, found: Dig) -> List<Species>? {
+  claim if result is some(noted) {
+    noted.size == found.beasts.size and rivals.settles_skulls(found.crate, noted, found.owners)
+  }
+
   var species = found.beasts.map(beast => opening_notes(edit rng, beast))
   while rivals.find_rival(found.crate, species, found.owners) is some(rival) {
     (stand, note) = try rng.choice(refutations(found, species, rival))
@@ -69,6 +92,8 @@ fn refutations(found: Dig, species: [Species], rival: [Placement]) -> List<(Stan
 
 // Mounts every bone on its owner.
 fn true_museum(found: Dig) -> Museum {
+  claim result.crate[..] == found.crate and result.stand_count == found.beasts.size
+
   var mounted = Museum(found.crate, found.beasts.size)
   for id, bone in found.crate {
     place = mounted.place_for(bone.part, found.owners[id]) else panic("holders come first")
@@ -80,6 +105,8 @@ fn true_museum(found: Dig) -> Museum {
 
 // Makes the museum's mistakes by the player's own moves, so every bone still fits its socket.
 fn jumble(edit rng: Rng, found: Dig) -> Museum {
+  claim result.crate[..] == found.crate and result.stand_count == found.beasts.size
+
   var mounted = true_museum(found), swaps = 0
   movable = Part.all.filter(part => part != :spine or found.beasts.size >= mislabeling_from)
   while swaps < 2 * found.beasts.size {
@@ -100,6 +127,10 @@ fn jumble(edit rng: Rng, found: Dig) -> Museum {
 // A wrong head is one of the two bones in a clash of sizes, which gives the player a place to
 // begin.
 fn Puzzle.shows_a_wrong_head(self) -> Bool {
+  claim if result {
+    any id in 0..@museum.crate.size { wears_wrongly(self, id) }
+  }
+
   for stand in 0..@species.size {
     :clash(small, large) = @verdict(stand).sizing else continue
     if @is_wrong_head(small.bone) or @is_wrong_head(large.bone) { return true }
@@ -108,7 +139,7 @@ fn Puzzle.shows_a_wrong_head(self) -> Bool {
   false
 }
 
-pub fn Puzzle.is_wrong_head(self, id: BoneId) -> Bool {
+fn Puzzle.is_wrong_head(self, id: BoneId) -> Bool {
   @museum.crate[id].part == :skull and @museum.stand_of(id) is some(stand) and stand != @owners[id]
 }
 

@@ -1,9 +1,12 @@
 // Searches for a way to mount the crate that agrees with the evidence, but gives a skull to some
 // other beast than its own.
+part rivals_proof
+
 import ./anatomy { Bone, BoneId, Part }
 import ./museum { Stand }
 import ./notes { Species }
 import ./sizes { SizeRange }
+import ./verdict
 
 // One bone on one stand, with the body sizes that it would imply there.
 pub data Placement { bone: BoneId, part: Part, stand: Stand, sizes: SizeRange? }
@@ -11,23 +14,81 @@ pub data Placement { bone: BoneId, part: Part, stand: Stand, sizes: SizeRange? }
 // Every bone needs an owner, and every stand needs each part.
 type Need = owner(BoneId) | part(Stand, Part)
 
+// Giving each bone to `owners[id]` makes whole skeletons that agree with all of the evidence.
+pub spec fn is_restoration(crate: [Bone], species: [Species], owners: [Stand]) -> Bool {
+  owners.size == crate.size
+    and every id, stand in owners { stand < species.size and species[stand].allows(crate[id]) }
+    and every stand in 0..species.size, part: Part { has_part(crate, owners, stand, part) }
+    and every a in 0..crate.size, b in 0..crate.size {
+      if a != b and owners[a] == owners[b] { belong_together(crate[a], crate[b]) }
+    }
+    and every stand in 0..species.size {
+      any size: Int {
+        every id in 0..crate.size {
+          if owners[id] == stand { verdict.suits(species[stand], crate[id], size) }
+        }
+      }
+    }
+}
+
+pub spec fn has_part(crate: [Bone], owners: [Stand], stand: Int, part: Part) -> Bool {
+  any id, bone in crate {
+    owners.get(id) is some(owner) and owner == stand and bone.part == part
+  }
+}
+
+spec fn belong_together(a: Bone, b: Bone) -> Bool {
+  a.part != b.part
+    and Int(a.stain) - Int(b.stain) <= 1
+    and if a.part.parent == b.part { a.fits(b) } else { true }
+}
+
+pub spec fn settles_skulls(crate: [Bone], species: [Species], owners: [Stand]) -> Bool {
+  every other: List<Stand> {
+    if is_restoration(crate, species, other) {
+      every id, bone in crate {
+        if bone.part == :skull { other.get(id) == owners.get(id) }
+      }
+    }
+  }
+}
+
 // Returns none if the evidence leaves each skull no owner but the one in `owners`.
 pub fn find_rival(crate: [Bone], species: [Species], owners: [Stand]) -> List<Placement>? {
   require owners.size == crate.size
+  claim if result is none { settles_skulls(crate, species, owners) }
 
   options = allowed_placements(crate, species)
   needs = all_needs(crate.size, species.size)
   var dead_ends = List.filled(needs.size, 0)
   for id, bone in crate {
+    invariant every other: List<Stand> {
+      every earlier in 0..id {
+        if crate[earlier].part == :skull and is_restoration(crate, species, other) {
+          other.get(earlier) == owners.get(earlier)
+        }
+      }
+    }
+
     if bone.part != :skull { continue }
     others = options.filter(option => option.bone != id or option.stand != owners[id])
     if search(crate, others, needs, edit dead_ends) is some(rival) { return rival }
+    prove every other: List<Stand> {
+      if is_restoration(crate, species, other) { other.get(id) == owners.get(id) }
+    } by {
+      restoration_completes(crate, species, others, needs, other)
+    }
   }
 
   none
 }
 
 fn allowed_placements(crate: [Bone], species: [Species]) -> List<Placement> {
+  claim every option in result { is_genuine(crate, species, option) }
+  claim every id in 0..crate.size, stand in 0..species.size {
+    if species[stand].allows(crate[id]) { offers(result, id, stand) }
+  }
+
   var options = List<Placement>()
   for id, bone in crate {
     for stand, each in species {
@@ -39,11 +100,15 @@ fn allowed_placements(crate: [Bone], species: [Species]) -> List<Placement> {
 }
 
 fn placement(species: Species, stand: Stand, id: BoneId, bone: Bone) -> Placement {
+  claim result.bone == id and result.stand == stand and describes(result, species, bone)
+
   sizes = species.measure(id, bone).map(measurement => measurement.sizes())
   Placement { bone: id, part: bone.part, stand, sizes }
 }
 
 fn all_needs(bone_count: Size, stand_count: Size) -> List<Need> {
+  claim every need in result { is_in_range(need, bone_count, stand_count) }
+
   var needs = List<Need>()
   for id in 0..bone_count { needs.push(:owner(id)) }
   for stand in 0..stand_count {
@@ -60,13 +125,32 @@ fn search(
   needs: [Need],
   edit dead_ends: List<Int>,
 ) -> List<Placement>? {
+  claim if result is none {
+    every owners: List<Stand> { not completes(crate, options, needs, owners) }
+  }
+
   need = most_pressing(crate.size, options, needs, dead_ends) else return []
-  for choice in options {
+  for at, choice in options {
+    // No way to meet the needs makes one of the choices that have been tried.
+    invariant every owners: List<Stand> {
+      every tried in options[..at] {
+        if tried.meets(need) and chooses(owners, tried) {
+          not completes(crate, options, needs, owners)
+        }
+      }
+    }
+
     if not choice.meets(need) { continue }
     options_left = options.filter(option => can_coexist(crate, choice, option))
     needs_left = needs.filter(each => not choice.meets(each))
     if search(crate, options_left, needs_left, edit dead_ends) is some(rest) {
       return rest + [choice]
+    }
+
+    prove every owners: List<Stand> {
+      if chooses(owners, choice) { not completes(crate, options, needs, owners) }
+    } by {
+      choice_loses_nothing(crate, options, needs, owners, choice, options_left, needs_left)
     }
   }
 
