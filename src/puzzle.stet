@@ -1,4 +1,6 @@
 // Makes a puzzle from a seed: the field notes, and the museum's mistaken mounts.
+part puzzle_proof
+
 import random { Rng }
 import ./anatomy { BoneId, Part }
 import ./dig { BeastCount, Dig, pick }
@@ -144,13 +146,40 @@ fn Puzzle.is_wrong_head(self, id: BoneId) -> Bool {
 }
 
 pub fn Puzzle.verdict(self, stand: Stand) -> Verdict {
+  require stand < @species.size
+  claim if result.passes() { is_sound(@species[stand], @museum, stand) }
+
   verdict.judge(@species[stand], @museum.crate, @museum.skeleton(stand))
 }
 
 pub fn Puzzle.is_solved(self) -> Bool {
+  // Nobody wins with a bone left over.
+  claim if result {
+    every id in 0..@museum.crate.size { @museum.stand_under(id) is not none }
+  }
+
+  // Nobody wins with a wrong head, though winning never looks at the true owners.
+  claim if result and is_fair(self) {
+    every id in 0..@museum.crate.size { not wears_wrongly(self, id) }
+  }
+
   if @museum.places.has(:bench) { return false }
   for stand in 0..@species.size {
+    invariant every earlier in 0..stand { is_sound(@species[earlier], @museum, earlier) }
+
     if not @verdict(stand).passes() { return false }
+  }
+
+  prove every id in 0..@museum.crate.size {
+    @museum.stand_under(id) is some(stand) and stand < @museum.stand_count
+  } by {
+    museum.is_on_a_stand(@museum, id)
+  }
+
+  prove if is_fair(self) {
+    rivals.is_restoration(@museum.crate, @species, wearers(@museum))
+  } by {
+    solved_is_restoration(@species, @museum, wearers(@museum))
   }
 
   true

@@ -37,7 +37,7 @@ pub spec fn has_part(crate: [Bone], owners: [Stand], stand: Int, part: Part) -> 
   }
 }
 
-spec fn belong_together(a: Bone, b: Bone) -> Bool {
+pub spec fn belong_together(a: Bone, b: Bone) -> Bool {
   a.part != b.part
     and Int(a.stain) - Int(b.stain) <= 1
     and if a.part.parent == b.part { a.fits(b) } else { true }
