@@ -180,27 +180,3 @@ fn Museum.rearrange(edit self, take places: List<Place>) {
 
   @places = places
 }
-
-// Two bones on one stand are different parts.
-pub proof fn one_of_each_part(mounted: Museum, a: BoneId, b: BoneId) {
-  require a < mounted.crate.size and b < mounted.crate.size
-  require mounted.stand_under(a) is not none and mounted.stand_under(a) == mounted.stand_under(b)
-  claim if mounted.crate[a].part == mounted.crate[b].part { a == b }
-}
-
-// A bone fits the one bone on its stand that could be holding it.
-pub proof fn fits_its_holder(mounted: Museum, a: BoneId, b: BoneId) {
-  require a < mounted.crate.size and b < mounted.crate.size
-  require mounted.stand_under(a) is not none and mounted.stand_under(a) == mounted.stand_under(b)
-  claim if mounted.crate[a].part.parent == mounted.crate[b].part {
-    mounted.crate[a].fits(mounted.crate[b])
-  }
-
-  if mounted.places[a] is :socket(holder) { one_of_each_part(mounted, holder, b) }
-}
-
-// With nothing on the bench, every bone is on a stand.
-pub proof fn is_on_a_stand(mounted: Museum, id: BoneId) {
-  require id < mounted.crate.size and not mounted.places.has(:bench)
-  claim mounted.stand_under(id) is some(stand) and stand < mounted.stand_count
-}

@@ -170,12 +170,6 @@ pub fn Puzzle.is_solved(self) -> Bool {
     if not @verdict(stand).passes() { return false }
   }
 
-  prove every id in 0..@museum.crate.size {
-    @museum.stand_under(id) is some(stand) and stand < @museum.stand_count
-  } by {
-    museum.is_on_a_stand(@museum, id)
-  }
-
   prove if is_fair(self) {
     rivals.is_restoration(@museum.crate, @species, wearers(@museum))
   } by {

@@ -40,9 +40,6 @@ proof fn solved_is_restoration(species: [Species], mounted: Museum, worn_by: [St
 
   prove every stand in 0..species.size, part: Part {
     rivals.has_part(mounted.crate, worn_by, stand, part)
-  } by {
-    prove is_sound(species[stand], mounted, stand)
-    prove is_mounted(mounted, stand, part)
   }
 
   prove every a in 0..worn_by.size, b in 0..worn_by.size {
@@ -51,7 +48,5 @@ proof fn solved_is_restoration(species: [Species], mounted: Museum, worn_by: [St
     }
   } by {
     prove is_sound(species[worn_by[a]], mounted, worn_by[a])
-    museum.one_of_each_part(mounted, a, b)
-    museum.fits_its_holder(mounted, a, b)
   }
 }

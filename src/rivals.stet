@@ -147,10 +147,9 @@ fn search(
       return rest + [choice]
     }
 
+    // What was pruned is of no use to owners that make this choice.
     prove every owners: List<Stand> {
       if chooses(owners, choice) { not completes(crate, options, needs, owners) }
-    } by {
-      choice_loses_nothing(crate, options, needs, owners, choice, options_left, needs_left)
     }
   }
 

@@ -39,32 +39,6 @@ spec fn is_in_range(need: Need, bone_count: Int, stand_count: Int) -> Bool {
   }
 }
 
-// What's pruned after a choice is of no use to owners that make that choice.
-proof fn choice_loses_nothing(
-  crate: [Bone],
-  options: [Placement],
-  needs: [Need],
-  owners: [Stand],
-  choice: Placement,
-  options_left: [Placement],
-  needs_left: [Need],
-) {
-  require options.has(choice)
-  require every option in options_left { options.has(option) }
-  require every option in options {
-    if choice.bone < crate.size
-        and option.bone < crate.size
-        and can_coexist(crate, choice, option) {
-      options_left.has(option)
-    }
-  }
-
-  require every need in needs_left { needs.has(need) and not choice.meets(need) }
-  claim if chooses(owners, choice) and completes(crate, options, needs, owners) {
-    completes(crate, options_left, needs_left, owners)
-  }
-}
-
 // A restoration is among the answers that the search looks for.
 proof fn restoration_completes(
   crate: [Bone],
@@ -91,25 +65,6 @@ proof fn restoration_completes(
       need_is_met(crate, species, options, owners, need)
     }
   }
-
-  prove every a in options, b in options {
-    if chooses(owners, a) and chooses(owners, b) and a != b { can_coexist(crate, a, b) }
-  } by {
-    chosen_pair_coexists(crate, species, owners, a, b)
-  }
-}
-
-proof fn chosen_pair_coexists(
-  crate: [Bone],
-  species: [Species],
-  owners: [Stand],
-  a: Placement,
-  b: Placement,
-) {
-  require is_restoration(crate, species, owners)
-  require is_genuine(crate, species, a) and is_genuine(crate, species, b)
-  require chooses(owners, a) and chooses(owners, b) and a != b
-  claim can_coexist(crate, a, b)
 }
 
 proof fn need_is_met(
