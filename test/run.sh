@@ -1,5 +1,45 @@
 #!/bin/sh
-# Runs the built program, $PROGRAM, in an empty folder.
+# Plays the built program, $PROGRAM, in an empty folder.
 set -eu
 
-"$PROGRAM" < /dev/null | grep -q 'THE WRONG HEAD'
+# Wins the largest puzzle through a pipe. Each answer is read before the next line is typed, so this
+# also shows that no output is held back.
+mkfifo typed shown
+timeout 60 "$PROGRAM" --beasts 6 --seed 4294967295 < typed > shown &
+exec 3> typed 4< shown
+for bone in $(seq 48); do echo "detach $bone alone" >&3; done
+echo hint >&3
+hint=
+while read -r line <&4; do
+  echo "$line" >> transcript
+  case "$line" in "An old photograph"*) hint=$line ;; *) [ -z "$hint" ] || hint="$hint $line" ;; esac
+  case "$hint" in
+    *").")
+      echo "$hint" | sed 's/.* \([0-9]*\) in the .*(\(.\))\./attach \1 to \2/' >&3
+      hint=
+      hints=$((${hints:-0} + 1))
+      [ "$hints" = 48 ] || echo hint >&3
+      ;;
+  esac
+done
+wait $!
+
+# Half of the 48 bones came loose with their holders, so detaching those wasn't a move.
+grep -q 'You restored the hall in 72 moves' transcript
+
+# A very long line, bytes that aren't text, and a long game are all answered.
+{
+  head -c 5000000 /dev/zero | tr '\0' 9
+  printf '\nswap \377\376 \033[2J\n'
+  yes 'swap 1 2' | head -n 10000
+  echo quit
+} | "$PROGRAM" --beasts 6 --seed 1 > out
+grep -q "That isn't a command" out
+grep -q 'Name a bone by its number, from 1 to 48' out
+grep -q 'The museum opens as it is' out
+
+# The largest puzzles are made promptly, and fit in 80 columns. Some of these once took minutes.
+for seed in $(seq 580 620); do
+  printf 'help\nmeasure spine\ndetach 1\ndetach 7\n' | timeout 20 "$PROGRAM" --beasts 6 --seed "$seed" > out
+  if sed 's/─/-/g; s/├/-/g; s/└/-/g; s/│/-/g; s/✓/-/g; s/✗/-/g' out | grep '.\{81\}'; then exit 1; fi
+done
