@@ -16,3 +16,15 @@
 5. Every puzzle can be won, and the evidence leaves each skull only one possible owner.
 6. Every puzzle begins with at least one wrong head, which fits its socket perfectly.
 7. A move that's refused changes nothing.
+
+## Other rules that a player would notice
+- Body sizes are whole centimeters, and a proportion includes both of its ends.
+- The notes begin with the proportions of each species' spine and three other parts. Any further
+  note, whether a proportion, a joint or a layer, was added to rule out a rival owner for a skull.
+- On the first screen, at least one wrong head is one of the two bones blamed for their sizes.
+- With three or four beasts the spines begin on the right stands. With more, they may not.
+- If several bones clash in size or in stain, only the two that are furthest apart are named.
+- `attach` also takes a limb straight from another skeleton, and `swap` takes one from the bench.
+- A hint gives a bone's true owner, even where the evidence would allow another. Skulls come last.
+- The count of moves leaves out those that were refused or taken back.
+- Nothing is saved. Winning, quitting and the end of input all exit with 0.
