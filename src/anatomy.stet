@@ -41,8 +41,26 @@ pub data Bone {
 
 pub fn Part.children(self) -> List<Part> { Part.all.filter(part => part.parent == self) }
 
-// A socket takes one kind of part, with one shape of joint.
+// The body plan as claims state it. It's apart from the table, so that a slip in either is caught.
+pub spec fn hangs_from(part: Part, holder: Part) -> Bool {
+  match holder {
+    :spine => part is :neck | :arm | :leg | :tail
+    :neck => part is :skull
+    :arm => part is :claw
+    :leg => part is :foot
+    :skull | :claw | :foot | :tail => false
+  }
+}
+
+// A socket takes one kind of part, with one shape of joint. Claims use this, and never `fits`.
+pub spec fn joins(bone: Bone, holder: Bone) -> Bool {
+  hangs_from(bone.part, holder.part)
+    and any socket in holder.sockets { socket.part == bone.part and socket.shape == bone.shape }
+}
+
 pub fn Bone.fits(self, holder: Bone) -> Bool {
+  claim result == joins(self, holder)
+
   @part.parent == holder.part and holder.sockets.has(Socket { part: @part, shape: @shape })
 }
 

@@ -1,5 +1,5 @@
 // Where each bone is, and the moves that change that.
-import ./anatomy { Bone, BoneId, Part }
+import ./anatomy { Bone, BoneId, Part, joins }
 
 // A stand's position in the hall, and so its species' position in the notes.
 pub type Stand = Size
@@ -23,7 +23,7 @@ pub type Museum {
   // No socket holds two bones, and nor does a stand.
   claim is_uncrowded(@crate, @places)
   // Every bone fits what holds it.
-  claim every id, place in @places { can_rest(@crate, @stand_count, @crate[id], place) }
+  claim every id, place in @places { is_held(@crate, @stand_count, @crate[id], place) }
 
 // A bone has at most one socket for each part.
 spec fn is_uncrowded(crate: [Bone], places: [Place]) -> Bool {
@@ -32,7 +32,16 @@ spec fn is_uncrowded(crate: [Bone], places: [Place]) -> Bool {
   }
 }
 
+// The bench holds any bone, a stand holds only a spine, and a socket holds what joins it.
+spec fn is_held(crate: [Bone], stand_count: Int, bone: Bone, place: Place) -> Bool {
+  place is :bench
+    or (place is :stand(stand) and stand < stand_count and bone.part is :spine)
+    or (place is :socket(id) and crate.get(id) is some(holder) and joins(bone, holder))
+}
+
 fn can_rest(crate: [Bone], stand_count: Size, bone: Bone, place: Place) -> Bool {
+  claim result == is_held(crate, stand_count, bone, place)
+
   match place {
     :bench => true
     :stand(stand) => stand < stand_count and bone.part == :spine

@@ -9,14 +9,30 @@ pub type Note = proportion(Part, Share) | remark(Remark)
 
 pub data Species { name: Text, shares: Map<Part, Share> = Map(), remarks: List<Remark> = [] }
 
+// The bone shows the remark to be false of it. Claims use this and `permits`, and never `allows`.
+pub spec fn goes_against(bone: Bone, remark: Remark) -> Bool {
+  remark == :never_in(bone.stain)
+    or (remark is :jointed(part, shape) and part == bone.part and shape != bone.shape)
+}
+
+pub spec fn permits(species: Species, bone: Bone) -> Bool {
+  not any remark in species.remarks { goes_against(bone, remark) }
+}
+
 pub fn Remark.allows(self, bone: Bone) -> Bool {
+  claim result == not goes_against(bone, self)
+
   match self {
     :never_in(stain) => bone.stain != stain
     :jointed(part, shape) => bone.part != part or bone.shape == shape
   }
 }
 
-pub fn Species.allows(self, bone: Bone) -> Bool { @remarks.all(remark => remark.allows(bone)) }
+pub fn Species.allows(self, bone: Bone) -> Bool {
+  claim result == permits(self, bone)
+
+  @remarks.all(remark => remark.allows(bone))
+}
 
 pub fn Species.add(edit self, note: Note) {
   match note {

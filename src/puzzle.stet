@@ -5,7 +5,7 @@ import random { Rng }
 import ./anatomy { BoneId, Part }
 import ./dig { BeastCount, Dig, pick }
 import ./museum { Museum, Place, Stand }
-import ./notes { Note, Species }
+import ./notes { Note, Species, permits }
 import ./rivals { Placement }
 import ./verdict { Verdict }
 

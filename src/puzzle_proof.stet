@@ -12,7 +12,7 @@ spec fn is_sound(species: Species, mounted: Museum, stand: Stand) -> Bool {
       }
     }
     and every id, bone in crate {
-      if mounted.stand_under(id) == stand { species.allows(bone) }
+      if mounted.stand_under(id) == stand { permits(species, bone) }
     }
     and any size: Int {
       every id, bone in crate {

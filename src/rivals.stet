@@ -2,9 +2,9 @@
 // other beast than its own.
 part rivals_proof
 
-import ./anatomy { Bone, BoneId, Part }
+import ./anatomy { Bone, BoneId, Part, hangs_from, joins }
 import ./museum { Stand }
-import ./notes { Species }
+import ./notes { Species, permits }
 import ./sizes { SizeRange }
 import ./verdict
 
@@ -17,7 +17,7 @@ type Need = owner(BoneId) | part(Stand, Part)
 // Giving each bone to `owners[id]` makes whole skeletons that agree with all of the evidence.
 pub spec fn is_restoration(crate: [Bone], species: [Species], owners: [Stand]) -> Bool {
   owners.size == crate.size
-    and every id, stand in owners { stand < species.size and species[stand].allows(crate[id]) }
+    and every id, stand in owners { stand < species.size and permits(species[stand], crate[id]) }
     and every stand in 0..species.size, part: Part { has_part(crate, owners, stand, part) }
     and every a in 0..crate.size, b in 0..crate.size {
       if a != b and owners[a] == owners[b] { belong_together(crate[a], crate[b]) }
@@ -40,7 +40,7 @@ pub spec fn has_part(crate: [Bone], owners: [Stand], stand: Int, part: Part) -> 
 pub spec fn belong_together(a: Bone, b: Bone) -> Bool {
   a.part != b.part
     and Int(a.stain) - Int(b.stain) <= 1
-    and if a.part.parent == b.part { a.fits(b) } else { true }
+    and if hangs_from(a.part, b.part) { joins(a, b) } else { true }
 }
 
 pub spec fn settles_skulls(crate: [Bone], species: [Species], owners: [Stand]) -> Bool {
@@ -86,7 +86,7 @@ pub fn find_rival(crate: [Bone], species: [Species], owners: [Stand]) -> List<Pl
 fn allowed_placements(crate: [Bone], species: [Species]) -> List<Placement> {
   claim every option in result { is_genuine(crate, species, option) }
   claim every id in 0..crate.size, stand in 0..species.size {
-    if species[stand].allows(crate[id]) { offers(result, id, stand) }
+    if permits(species[stand], crate[id]) { offers(result, id, stand) }
   }
 
   var options = List<Placement>()

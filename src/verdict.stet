@@ -1,6 +1,6 @@
 // Judges one skeleton against the evidence.
 import ./anatomy { Bone, BoneId, Part }
-import ./notes { Remark, Species }
+import ./notes { Remark, Species, permits }
 import ./sizes { Measurement, Sizing }
 
 pub data Verdict {
@@ -50,7 +50,7 @@ pub fn judge(species: Species, crate: [Bone], skeleton: [BoneId]) -> Verdict {
         any id in skeleton { crate[id].part == part }
       }
       and every a in skeleton, b in skeleton { Int(crate[a].stain) - Int(crate[b].stain) <= 1 }
-      and every id in skeleton { species.allows(crate[id]) })
+      and every id in skeleton { permits(species, crate[id]) })
 
   Verdict {
     missing: Part.all.filter(part => not skeleton.any(id => crate[id].part == part)),
@@ -85,7 +85,7 @@ fn sizing(species: Species, crate: [Bone], skeleton: [BoneId]) -> Sizing {
 
 fn contradictions(species: Species, crate: [Bone], skeleton: [BoneId]) -> List<(BoneId, Remark)> {
   require every id in skeleton { id < crate.size }
-  claim result.is_empty() == every id in skeleton { species.allows(crate[id]) }
+  claim result.is_empty() == every id in skeleton { permits(species, crate[id]) }
 
   skeleton.filter_map(id => {
     (id, try species.remarks.first_where(remark => not remark.allows(crate[id])))
