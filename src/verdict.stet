@@ -1,6 +1,6 @@
 // Judges one skeleton against the evidence.
 import ./anatomy { Bone, BoneId, Part }
-import ./notes { Remark, Species, permits }
+import ./notes { Remark, Species, goes_against, permits }
 import ./sizes { Measurement, Sizing }
 
 pub data Verdict {
@@ -41,6 +41,35 @@ pub fn judge(species: Species, crate: [Bone], skeleton: [BoneId]) -> Verdict {
     skeleton.has(small.bone) and skeleton.has(large.bone) and every size: Int {
       not (suits(species, crate[small.bone], size) and suits(species, crate[large.bone], size))
     }
+  }
+
+  // The sizes that are given for a skeleton are just those that suit all of its bones.
+  claim if result.sizing is :agreed(range) {
+    every size: Int {
+      (range.smallest <= size <= range.largest)
+        == every id in skeleton { suits(species, crate[id], size) }
+    }
+  }
+
+  // Two bones are blamed for their stains only if a whole layer lies between them. They're the
+  // highest and the lowest in this skeleton.
+  claim if result.distant_stains is some((upper, lower)) {
+    skeleton.has(upper)
+      and skeleton.has(lower)
+      and Int(crate[lower].stain) - Int(crate[upper].stain) >= 2
+      and every id in skeleton {
+        Int(crate[upper].stain) <= Int(crate[id].stain) <= Int(crate[lower].stain)
+      }
+  }
+
+  // A bone is blamed for a remark only if it's in this skeleton, and goes against the real notes.
+  claim every (id, remark) in result.contradictions {
+    skeleton.has(id) and species.remarks.has(remark) and goes_against(crate[id], remark)
+  }
+
+  // The parts that are called missing are just those that are.
+  claim every part: Part {
+    result.missing.has(part) == every id in skeleton { crate[id].part != part }
   }
 
   // Nothing else fails a skeleton but a missing part, distant stains or a remark in the notes.

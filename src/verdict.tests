@@ -42,6 +42,14 @@ test "stains may span two layers, but not three" {
   expect not verdict.passes() and verdict.distant_stains == (7, 3)
 }
 
+test "of several stains that clash, the two that are furthest apart are named" {
+  var crate = plain_bones()
+  crate[1].stain = :red
+  crate[4].stain = :black
+  crate[6].stain = :white
+  expect judge(Species { name: "Aldodon" }, crate, whole).distant_stains == (6, 4)
+}
+
 test "a remark rules out just the bones that it's about" {
   var crate = plain_bones()
   crate[7].stain = :white
