@@ -118,15 +118,76 @@ pub fn Museum.place_for(self, part: Part, stand: Stand) -> Place? {
   :socket(try @bones_of(parent).first_where(id => @stand_of(id) == stand))
 }
 
+// The bone would fit there, if nothing were in its way.
+pub spec fn Museum.would_hold(self, place: Place, id: Int) -> Bool {
+  @crate.get(id) is some(bone) and is_held(@crate, @stand_count, bone, place)
+}
+
+// It's somewhere else now, it fits the place, and no bone of its kind is there.
+pub spec fn Museum.can_move_limb(self, id: Int, place: Place) -> Bool {
+  @would_hold(place, id) and @places[id] != place and every other, held_by in @places {
+    if held_by == place and place != :bench { @crate[other].part != @crate[id].part }
+  }
+}
+
+// It isn't a bare bone on the bench already.
+pub spec fn Museum.can_detach_bone(self, id: Int) -> Bool {
+  0 <= id < @crate.size
+    and (@places[id] != :bench
+      or any place in @places { place is :socket(holder) and holder == id })
+}
+
+// They're the same part, and each fits where the other is.
+pub spec fn Museum.are_exchangeable(self, a: Int, b: Int) -> Bool {
+  0 <= a < @crate.size
+    and 0 <= b < @crate.size
+    and a != b
+    and @crate[a].part == @crate[b].part
+    and @would_hold(@places[b], a)
+    and @would_hold(@places[a], b)
+}
+
+pub spec fn Museum.can_swap_limbs(self, a: Int, b: Int) -> Bool {
+  @are_exchangeable(a, b) and (@places[a] != :bench or @places[b] != :bench)
+}
+
+// Each also has to take all that hangs from the other.
+pub spec fn Museum.can_swap_bones(self, a: BoneId, b: BoneId) -> Bool {
+  @are_exchangeable(a, b)
+    and (@can_detach_bone(a) or @can_detach_bone(b))
+    and every id, place in @places {
+      (place != :socket(a) or @would_hold(:socket(b), id))
+        and (place != :socket(b) or @would_hold(:socket(a), id))
+    }
+}
+
+// These say what holds the bone `each` after a move.
+pub spec fn Museum.after_move_limb(self, id: Int, place: Place, each: Int) -> Place? {
+  if each == id { place } else { @places.get(each) }
+}
+
+pub spec fn Museum.after_detach_bone(self, id: BoneId, each: Int) -> Place? {
+  if each == id or @places.get(each) == Place.socket(id) { Place.bench } else { @places.get(each) }
+}
+
+pub spec fn Museum.after_swap_limbs(self, a: Int, b: Int, each: Int) -> Place? {
+  @places.get(if each == a { b } else if each == b { a } else { each })
+}
+
+pub spec fn Museum.after_swap_bones(self, a: BoneId, b: BoneId, each: Int) -> Place? {
+  if @places.get(each) == Place.socket(a) { return Place.socket(b) }
+  if @places.get(each) == Place.socket(b) { return Place.socket(a) }
+  @after_swap_limbs(a, b, each)
+}
+
 // Moves a bone, with all that hangs from it.
 pub fn Museum.move_limb(edit self, id: BoneId, place: Place) {
   require id < @crate.size
   claim if fails { identical(self, old self) }
   claim @crate == old @crate
+  claim succeeds == (old self).can_move_limb(id, place)
   claim if succeeds {
-    every other, now in @places {
-      now == if other == id { place } else { (old @places)[other] }
-    }
+    every each, now in @places { now == (old self).after_move_limb(id, place, each) }
   }
 
   if @places[id] == place { fail Refusal.nothing_to_do }
@@ -143,6 +204,10 @@ pub fn Museum.detach_bone(edit self, id: BoneId) {
   require id < @crate.size
   claim if fails { identical(self, old self) }
   claim @crate == old @crate
+  claim succeeds == (old self).can_detach_bone(id)
+  claim if succeeds {
+    every each, now in @places { now == (old self).after_detach_bone(id, each) }
+  }
 
   var places = @places.map(place => if place == :socket(id) { Place.bench } else { place })
   places[id] = :bench
@@ -154,6 +219,10 @@ pub fn Museum.swap_limbs(edit self, a: BoneId, b: BoneId) {
   require a < @crate.size and b < @crate.size
   claim if fails { identical(self, old self) }
   claim @crate == old @crate
+  claim succeeds == (old self).can_swap_limbs(a, b)
+  claim if succeeds {
+    every each, now in @places { now == (old self).after_swap_limbs(a, b, each) }
+  }
 
   if @crate[a].part != @crate[b].part { fail Refusal.different_parts(a, b) }
   var places = copy @places
@@ -166,6 +235,18 @@ pub fn Museum.swap_bones(edit self, a: BoneId, b: BoneId) {
   require a < @crate.size and b < @crate.size
   claim if fails { identical(self, old self) }
   claim @crate == old @crate
+  claim succeeds == (old self).can_swap_bones(a, b)
+  claim if succeeds {
+    every each, now in @places { now == (old self).after_swap_bones(a, b, each) }
+  }
+
+  // The two change skeletons, and no other bone does.
+  claim if succeeds {
+    every each in 0..@crate.size {
+      @stand_under(each)
+        == (old self).stand_under(if each == a { b } else if each == b { a } else { each })
+    }
+  }
 
   if @crate[a].part != @crate[b].part { fail Refusal.different_parts(a, b) }
   var places = @places.map(place => match place {

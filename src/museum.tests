@@ -51,6 +51,7 @@ test "each refusal gives its reason" {
   expect museum.swap_limbs(6, 8) fails :misfit(6, :socket(5))
   expect museum.swap_bones(3, 5) fails :misfit(6, :socket(5))
   expect museum.swap_limbs(3, 6) fails :different_parts(3, 6)
+  expect museum.swap_bones(3, 6) fails :different_parts(3, 6)
   expect museum.swap_limbs(3, 3) fails :nothing_to_do
 }
 
@@ -59,4 +60,12 @@ test "a loose bone can be swapped in" {
   museum.move_limb(6, :bench)
   museum.swap_limbs(6, 7)
   expect museum.skeleton(1) == [1, 4, 6] and museum.stand_of(7) is none
+}
+
+test "two bones on the bench can exchange what hangs from them, and nothing else" {
+  var museum = mounted()
+  for id in [3, 4, 7] { museum.move_limb(id, :bench) }
+  expect museum.swap_limbs(3, 4) fails :nothing_to_do
+  museum.swap_bones(3, 4)
+  expect museum.places[6] == :socket(4) and museum.places[3..5] == [:bench, :bench]
 }
