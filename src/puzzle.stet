@@ -33,6 +33,35 @@ spec fn wears_wrongly(puzzle: Puzzle, id: Int) -> Bool {
     and puzzle.owners.get(id) != stand
 }
 
+// The skeleton on this stand is whole, and agrees with all of the evidence.
+spec fn is_sound(species: Species, mounted: Museum, stand: Stand) -> Bool {
+  crate = mounted.crate
+  every part: Part { is_mounted(mounted, stand, part) }
+    and every a in 0..crate.size, b in 0..crate.size {
+      if mounted.stand_under(a) == stand and mounted.stand_under(b) == stand {
+        Int(crate[a].stain) - Int(crate[b].stain) <= 1
+      }
+    }
+    and every id, bone in crate {
+      if mounted.stand_under(id) == stand { permits(species, bone) }
+    }
+    and any size: Int {
+      every id, bone in crate {
+        if mounted.stand_under(id) == stand { verdict.suits(species, bone, size) }
+      }
+    }
+}
+
+spec fn is_mounted(mounted: Museum, stand: Stand, part: Part) -> Bool {
+  any id, bone in mounted.crate { mounted.stand_under(id) == stand and bone.part == part }
+}
+
+// No bone is left over, and every skeleton is sound. This is what it takes to win.
+pub spec fn is_restored(species: [Species], mounted: Museum) -> Bool {
+  every id in 0..mounted.crate.size { mounted.stand_under(id) is not none }
+    and every stand, each in species { is_sound(each, mounted, stand) }
+}
+
 pub fn generate(seed: u32, beast_count: BeastCount) -> Puzzle {
   // The evidence leaves each skull only one possible owner.
   claim is_fair(result)
@@ -147,12 +176,14 @@ fn Puzzle.is_wrong_head(self, id: BoneId) -> Bool {
 
 pub fn Puzzle.verdict(self, stand: Stand) -> Verdict {
   require stand < @species.size
-  claim if result.passes() { is_sound(@species[stand], @museum, stand) }
+  claim result.passes() == is_sound(@species[stand], @museum, stand)
 
   verdict.judge(@species[stand], @museum.crate, @museum.skeleton(stand))
 }
 
 pub fn Puzzle.is_solved(self) -> Bool {
+  claim result == is_restored(@species, @museum)
+
   // Nobody wins with a bone left over.
   claim if result {
     every id in 0..@museum.crate.size { @museum.stand_under(id) is not none }

@@ -2,29 +2,6 @@
 // rivals has shown that all restorations agree about the skulls.
 part of puzzle
 
-// The skeleton on this stand is whole, and agrees with all of the evidence.
-spec fn is_sound(species: Species, mounted: Museum, stand: Stand) -> Bool {
-  crate = mounted.crate
-  every part: Part { is_mounted(mounted, stand, part) }
-    and every a in 0..crate.size, b in 0..crate.size {
-      if mounted.stand_under(a) == stand and mounted.stand_under(b) == stand {
-        Int(crate[a].stain) - Int(crate[b].stain) <= 1
-      }
-    }
-    and every id, bone in crate {
-      if mounted.stand_under(id) == stand { permits(species, bone) }
-    }
-    and any size: Int {
-      every id, bone in crate {
-        if mounted.stand_under(id) == stand { verdict.suits(species, bone, size) }
-      }
-    }
-}
-
-spec fn is_mounted(mounted: Museum, stand: Stand, part: Part) -> Bool {
-  any id, bone in mounted.crate { mounted.stand_under(id) == stand and bone.part == part }
-}
-
 spec fn wearers(mounted: Museum) -> List<Stand> {
   claim result.size == mounted.crate.size
   claim every id, stand in result { stand == (mounted.stand_under(id) else 0) }
