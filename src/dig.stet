@@ -1,16 +1,37 @@
 // Invents the beasts, their bones, and everything that could truthfully be noted about them.
+part dig_proof
+
 import random { Rng }
-import ./anatomy { Bone, Length, Part, Shape, Socket, Stain }
+import ./anatomy { Bone, Length, Part, Shape, Socket, Stain, hangs_from }
 import ./museum { Stand }
-import ./notes { Note }
+import ./notes { Note, is_true_of }
+import ./rivals { belong_together, has_part }
 import ./sizes { Share }
 
 pub type BeastCount = Int where 3 <= it <= 6
 
-pub data Beast { name: Text, facts: List<Note> }
+pub data Beast { name: Text, size: Int, facts: List<Note> }
 
 // The crate is sorted by part, and shuffled within each, so a bone's number gives nothing away.
 pub data Dig { beasts: List<Beast>, crate: List<Bone>, owners: List<Stand> }
+
+// Each beast's own bones make a whole skeleton, and every fact about it is true of them all.
+pub spec fn is_truthful(dig: Dig) -> Bool {
+  dig.owners.size == dig.crate.size
+    and every id, stand in dig.owners {
+      stand < dig.beasts.size and could_own(dig.beasts[stand], dig.crate[id])
+    }
+    and every stand in 0..dig.beasts.size, part: Part {
+      has_part(dig.crate, dig.owners, stand, part)
+    }
+    and every a in 0..dig.crate.size, b in 0..dig.crate.size {
+      if a != b and dig.owners[a] == dig.owners[b] { belong_together(dig.crate[a], dig.crate[b]) }
+    }
+}
+
+pub spec fn could_own(beast: Beast, bone: Bone) -> Bool {
+  every fact in beast.facts { is_true_of(fact, bone, beast.size) }
+}
 
 // Each name begins with its stand's letter.
 const name_stems: List<List<Text>> = [
@@ -47,25 +68,44 @@ const smallest_body = 400
 const largest_body = 560
 
 pub fn excavate(edit rng: Rng, beast_count: BeastCount) -> Dig {
+  claim result.beasts.size == beast_count and is_truthful(result)
+
   // Each joint comes in just two shapes, so some beasts always share one.
   shapes = Part.all.map(_ => rng.sample(joint_shapes, 2))
   endings = rng.sample(name_endings, beast_count)
   looks = rng.sample(skull_looks, beast_count)
   var beasts = List<Beast>(), found = List<(Bone, Stand)>()
   for stand in 0..beast_count {
-    (bones, facts) = invent_beast(edit rng, shapes, looks[stand])
-    beasts.push(Beast { name: "{pick(edit rng, name_stems[stand])}{endings[stand]}", facts })
-    for bone in bones { found.push((bone, stand)) }
+    invariant beasts.size == stand and are_remains(beasts, found)
+
+    spec earlier = beasts
+    size = rng.between(smallest_body, largest_body)
+    (bones, facts) = invent_beast(edit rng, size, shapes, looks[stand])
+    beasts.push(Beast { name: "{pick(edit rng, name_stems[stand])}{endings[stand]}", size, facts })
+    proof one_more_beast(earlier, beasts[stand], found, bones)
+    found.append(bones.map(bone => (bone, Stand(stand))))
   }
 
+  spec in_order = found
   rng.shuffle(edit found)
+  proof reordered_remains(beasts, found, in_order)
+  spec shuffled = found
   found.sort_by(((bone, _)) => Int(bone.part))
+  proof reordered_remains(beasts, found, shuffled)
   Dig { beasts, crate: found.map(((bone, _)) => bone), owners: found.map(((_, stand)) => stand) }
 }
 
 // `shapes` has the choices for each part's joint.
-fn invent_beast(edit rng: Rng, shapes: [List<Shape>], look: Str) -> (List<Bone>, List<Note>) {
-  size = rng.between(smallest_body, largest_body)
+fn invent_beast(
+  edit rng: Rng,
+  size: Int,
+  shapes: [List<Shape>],
+  look: Str,
+) -> (List<Bone>, List<Note>) {
+  require smallest_body <= size <= largest_body
+  claim is_whole(result.0)
+  claim every bone in result.0, fact in result.1 { is_true_of(fact, bone, size) }
+
   top_layer = rng.below(Stain.all.size - 1)
   stains = Stain.all[top_layer..top_layer + 2]
   joints = Part.all.map(part => {
@@ -73,7 +113,23 @@ fn invent_beast(edit rng: Rng, shapes: [List<Shape>], look: Str) -> (List<Bone>,
   })
 
   var bones = List<Bone>(), facts = List<Note>()
-  for part in Part.all {
+  for at, part in Part.all {
+    invariant bones.size == at and every id, bone in bones {
+      Int(bone.part) == id and stains.has(bone.stain) and has_joints(bone, joints)
+    }
+
+    invariant every fact in facts {
+      if fact is :proportion(noted, _) { Int(noted) < at }
+    }
+
+    invariant every fact in facts {
+      if fact is :remark(remark) {
+        remark is :jointed(noted, shape) and shape == joints[Int(noted)]
+      }
+    }
+
+    invariant every bone in bones, fact in facts { is_true_of(fact, bone, size) }
+
     share = invent_share(edit rng, part)
     bones.push(Bone {
       part,
@@ -89,6 +145,8 @@ fn invent_beast(edit rng: Rng, shapes: [List<Shape>], look: Str) -> (List<Bone>,
   }
 
   for stain in Stain.all {
+    invariant every bone in bones, fact in facts { is_true_of(fact, bone, size) }
+
     if not stains.has(stain) { facts.push(:remark(:never_in(stain))) }
   }
 

@@ -19,6 +19,15 @@ pub spec fn permits(species: Species, bone: Bone) -> Bool {
   not any remark in species.remarks { goes_against(bone, remark) }
 }
 
+// The note holds for this bone, in an animal of this size.
+pub spec fn is_true_of(note: Note, bone: Bone, size: Int) -> Bool {
+  match note {
+    :proportion(part, share) =>
+      part != bone.part or share.low * size <= 100 * bone.length <= share.high * size
+    :remark(remark) => not goes_against(bone, remark)
+  }
+}
+
 pub fn Remark.allows(self, bone: Bone) -> Bool {
   claim result == not goes_against(bone, self)
 
