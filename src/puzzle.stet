@@ -20,8 +20,10 @@ const mislabeling_from = 5
 // Some crates have no skull that could be mounted wrongly and be given away by its size.
 const jumbles_per_dig = 20
 
-spec fn is_fair(puzzle: Puzzle) -> Bool {
+// The true owners agree with all of the evidence, and no other owner of a skull does.
+pub spec fn is_fair(puzzle: Puzzle) -> Bool {
   puzzle.museum.stand_count == puzzle.species.size
+    and rivals.is_restoration(puzzle.museum.crate, puzzle.species, puzzle.owners)
     and rivals.settles_skulls(puzzle.museum.crate, puzzle.species, puzzle.owners)
 }
 
@@ -63,8 +65,11 @@ pub spec fn is_restored(species: [Species], mounted: Museum) -> Bool {
 }
 
 pub fn generate(seed: u32, beast_count: BeastCount) -> Puzzle {
-  // The evidence leaves each skull only one possible owner.
-  claim is_fair(result)
+  // The crate can be restored, and the evidence leaves each skull exactly one possible owner.
+  claim is_fair(result) and result.species.size == beast_count
+
+  // Every bone begins on a skeleton.
+  claim not result.museum.places.has(:bench)
 
   // At least one beast wears the wrong head.
   claim any id in 0..result.museum.crate.size { wears_wrongly(result, id) }
@@ -83,20 +88,29 @@ pub fn generate(seed: u32, beast_count: BeastCount) -> Puzzle {
 // Adds one true note after another, each of which rules out a rival, until there's no rival left.
 // Returns none if the beasts are so alike that no note rules one out.
 fn write_notes(edit rng: Rng, found: Dig) -> List<Species>? {
+  proved require dig.is_truthful(found)
   claim if result is some(noted) {
-    noted.size == found.beasts.size and rivals.settles_skulls(found.crate, noted, found.owners)
+    noted.size == found.beasts.size
+      and rivals.is_restoration(found.crate, noted, found.owners)
+      and rivals.settles_skulls(found.crate, noted, found.owners)
   }
 
   var species = found.beasts.map(beast => opening_notes(edit rng, beast))
   while rivals.find_rival(found.crate, species, found.owners) is some(rival) {
+    invariant species.size == found.beasts.size
+      and every stand, each in species { notes_only_facts(each, found.beasts[stand]) }
+
     (stand, note) = try rng.choice(refutations(found, species, rival))
     species[stand].add(note)
   }
 
+  proof true_notes_allow_owners(found, species)
   species
 }
 
 fn opening_notes(edit rng: Rng, beast: dig.Beast) -> Species {
+  claim notes_only_facts(result, beast)
+
   parts = rng.sample(Part.all.filter(part => part != :spine), opening_proportions)
   var species = Species { name: beast.name }
   for fact in beast.facts {
@@ -108,6 +122,10 @@ fn opening_notes(edit rng: Rng, beast: dig.Beast) -> Species {
 
 // Lists the facts that would fail one of the rival's skeletons if they were in the notes.
 fn refutations(found: Dig, species: [Species], rival: [Placement]) -> List<(Stand, Note)> {
+  claim every (stand, note) in result {
+    stand < found.beasts.size and found.beasts[stand].facts.has(note)
+  }
+
   var refuting = List<(Stand, Note)>()
   for stand, beast in found.beasts {
     skeleton = rival.filter(each => each.stand == stand).map(each => each.bone)
@@ -124,6 +142,7 @@ fn refutations(found: Dig, species: [Species], rival: [Placement]) -> List<(Stan
 // Mounts every bone on its owner.
 fn true_museum(found: Dig) -> Museum {
   claim result.crate[..] == found.crate and result.stand_count == found.beasts.size
+  claim not result.places.has(:bench)
 
   var mounted = Museum(found.crate, found.beasts.size)
   for id, bone in found.crate {
@@ -137,6 +156,7 @@ fn true_museum(found: Dig) -> Museum {
 // Makes the museum's mistakes by the player's own moves, so every bone still fits its socket.
 fn jumble(edit rng: Rng, found: Dig) -> Museum {
   claim result.crate[..] == found.crate and result.stand_count == found.beasts.size
+  claim not result.places.has(:bench)
 
   var mounted = true_museum(found), swaps = 0
   movable = Part.all.filter(part => part != :spine or found.beasts.size >= mislabeling_from)

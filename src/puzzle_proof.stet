@@ -1,6 +1,25 @@
-// Why a player can't win with a wrong head: a solved hall is a restoration, and the search for
-// rivals has shown that all restorations agree about the skulls.
+// Why the crate can be restored: only true facts are noted. And why a player can't win with a wrong
+// head: a solved hall is a restoration, and the search for rivals has shown that all restorations
+// agree about the skulls.
 part of puzzle
+
+spec fn notes_only_facts(species: Species, beast: dig.Beast) -> Bool {
+  every part: Part {
+    if species.shares.get(part) is some(share) { beast.facts.has(:proportion(part, share)) }
+  } and every remark in species.remarks { beast.facts.has(:remark(remark)) }
+}
+
+proof fn true_notes_allow_owners(found: Dig, species: [Species]) {
+  require dig.is_truthful(found) and species.size == found.beasts.size
+  require every stand, each in species { notes_only_facts(each, found.beasts[stand]) }
+  claim rivals.is_restoration(found.crate, species, found.owners)
+
+  prove every stand in 0..species.size, id in 0..found.crate.size {
+    if found.owners[id] == stand {
+      verdict.suits(species[stand], found.crate[id], found.beasts[stand].size)
+    }
+  }
+}
 
 spec fn wearers(mounted: Museum) -> List<Stand> {
   claim result.size == mounted.crate.size
