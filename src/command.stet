@@ -26,8 +26,20 @@ pub table Verb | usage: Str         | purpose: Str {
   quit         | "quit"             | "give up"
 }
 
-// Returns none for a blank line. Every bone and stand in the result is one of the museum's.
+// Every bone and stand that the move names is one of the museum's.
+pub spec fn is_within(move: Move, museum: Museum) -> Bool {
+  match move {
+    :swap(a, b, _) | :attach(a, :bone(b)) => a < museum.crate.size and b < museum.crate.size
+    :detach(id, _) => id < museum.crate.size
+    :attach(id, :stand(onto)) => id < museum.crate.size and onto < museum.stand_count
+  }
+}
+
+// Returns none for a blank line.
 pub fn parse(line: Str, museum: Museum) -> Command? {
+  claim if succeeds and result is some(:move(move)) { is_within(move, museum) }
+  claim if succeeds and result is some(:look(some(at))) { at < museum.stand_count }
+
   lowered = line.lower_ascii()
   words = lowered.words().list()
   verb = Verb.from_name(try words.first()) else fail Mistake.unknown_command

@@ -53,6 +53,8 @@ pub fn Game.respond(edit self, line: Str) -> List<Text> {
 }
 
 fn Game.play(edit self, move: Move) -> List<Text> {
+  proved require command.is_within(move, @puzzle.museum)
+
   before = copy @puzzle.museum
   apply(edit @puzzle.museum, move) catch e {
     return paragraph(match e {
@@ -69,7 +71,52 @@ fn Game.play(edit self, move: Move) -> List<Text> {
   wording.spaced([changes, @ending()])
 }
 
+spec fn is_legal(move: Move, hall: Museum) -> Bool {
+  match move {
+    :swap(a, b, :limb) => hall.can_swap_limbs(a, b)
+    :swap(a, b, :alone) => hall.can_swap_bones(a, b)
+    :detach(id, :limb) => hall.can_move_limb(id, :bench)
+    :detach(id, :alone) => hall.can_detach_bone(id)
+    :attach(id, :bone(holder)) => hall.can_move_limb(id, :socket(holder))
+    :attach(id, :stand(stand)) => hall.crate.get(id) is some(bone) and any place: Place {
+      hall.is_place_for(bone.part, stand, place) and hall.can_move_limb(id, place)
+    }
+  }
+}
+
+// Every bone is where the move puts it.
+spec fn leads_to(move: Move, before: Museum, after: Museum) -> Bool {
+  every each, now in after.places {
+    match move {
+      :swap(a, b, :limb) => now == before.after_swap_limbs(a, b, each)
+      :swap(a, b, :alone) => now == before.after_swap_bones(a, b, each)
+      :detach(id, :limb) => now == before.after_move_limb(id, :bench, each)
+      :detach(id, :alone) => now == before.after_detach_bone(id, each)
+      :attach(id, :bone(holder)) => now == before.after_move_limb(id, :socket(holder), each)
+      :attach(id, :stand(stand)) => if each == id {
+        before.crate.get(id) is some(bone) and before.is_place_for(bone.part, stand, now)
+      } else {
+        now == before.places.get(each)
+      }
+    }
+  }
+}
+
 fn apply(edit mounted: Museum, move: Move) {
+  proved require command.is_within(move, mounted)
+  claim never panics
+  claim succeeds == is_legal(move, old mounted)
+  claim if succeeds {
+    leads_to(move, old mounted, mounted)
+  } else {
+    identical(mounted, old mounted)
+  }
+
+  claim mounted.crate == (old mounted).crate and mounted.stand_count == (old mounted).stand_count
+
+  // A bone that's attached to a skeleton ends up on that skeleton.
+  claim if succeeds and move is :attach(id, :stand(stand)) { mounted.stand_under(id) == stand }
+
   match move {
     :swap(a, b, :limb) => mounted.swap_limbs(a, b)
     :swap(a, b, :alone) => mounted.swap_bones(a, b)

@@ -1,5 +1,5 @@
 // Where each bone is, and the moves that change that.
-import ./anatomy { Bone, BoneId, Part, joins }
+import ./anatomy { Bone, BoneId, Part, hangs_from, joins }
 
 // A stand's position in the hall, and so its species' position in the notes.
 pub type Stand = Size
@@ -104,6 +104,11 @@ pub fn Museum.skeleton(self, stand: Stand) -> List<BoneId> {
 }
 
 pub fn Museum.bones_of(self, part: Part) -> List<BoneId> {
+  claim every id in result { id < @crate.size and @crate[id].part == part }
+  claim every id, bone in @crate {
+    if bone.part == part { result.has(id) }
+  }
+
   var ids = List<BoneId>()
   for id, bone in @crate {
     if bone.part == part { ids.push(id) }
@@ -112,8 +117,23 @@ pub fn Museum.bones_of(self, part: Part) -> List<BoneId> {
   ids
 }
 
+// A spine goes on the stand itself, and any other part on the bone there that it hangs from.
+pub spec fn Museum.is_place_for(self, part: Part, stand: Stand, place: Place) -> Bool {
+  match place {
+    :bench => false
+    :stand(each) => part is :spine and each == stand
+    :socket(id) =>
+      @crate.get(id) is some(holder) and hangs_from(part, holder.part) and @stand_under(id) == stand
+  }
+}
+
 // Returns where this part goes on a stand, or none if the bone that would hold it is missing.
 pub fn Museum.place_for(self, part: Part, stand: Stand) -> Place? {
+  claim if result is some(place) { @is_place_for(part, stand, place) }
+  claim every place: Place {
+    if @is_place_for(part, stand, place) { result == place }
+  }
+
   parent = part.parent else return :stand(stand)
   :socket(try @bones_of(parent).first_where(id => @stand_of(id) == stand))
 }
