@@ -5,13 +5,50 @@ import ./explain
 import ./museum { Museum, Place, Refusal, Stand }
 import ./notebook
 import ./outline
-import ./puzzle { Puzzle }
+import ./puzzle { Puzzle, is_fair, is_restored, wears_wrongly }
 import ./wording { bone_name, capitalized, paragraph, stand_letter }
 
 pub type Game {
   puzzle: Puzzle,
   history: List<Museum> = [],  // The hall before each move that hasn't been taken back.
   pub readonly is_over: Bool = false,
+}
+  // Whatever has been played or taken back, the puzzle is still fair.
+  claim is_fair(@puzzle)
+  claim every earlier in @history { has_same_bones(earlier, @puzzle.museum) }
+  // The game never goes on past a hall that's restored.
+  claim @is_over or not is_restored(@puzzle.species, @puzzle.museum)
+  claim @is_over or every earlier in @history { not is_restored(@puzzle.species, earlier) }
+  // The evidence and the answer never change.
+  claim every method {
+    identical(@puzzle.species, old @puzzle.species)
+      and @puzzle.owners == old @puzzle.owners
+      and has_same_bones(@puzzle.museum, old @puzzle.museum)
+  }
+
+spec fn has_same_bones(a: Museum, b: Museum) -> Bool {
+  identical(a.crate, b.crate) and a.stand_count == b.stand_count
+}
+
+spec fn Game.is_won(self) -> Bool { is_restored(@puzzle.species, @puzzle.museum) }
+
+// A legal move is made and counted. Any other changes nothing.
+spec fn has_played(before: Game, move: Move, after: Game) -> Bool {
+  if is_legal(move, before.puzzle.museum) {
+    leads_to(move, before.puzzle.museum, after.puzzle.museum)
+      and after.history == before.history + [before.puzzle.museum]
+  } else {
+    identical(after, before)
+  }
+}
+
+// The hall and the count of moves are as they were before the last move, if there was one.
+spec fn has_undone(before: Game, after: Game) -> Bool {
+  if before.history.is_empty() {
+    identical(after, before)
+  } else {
+    before.history == after.history + [after.puzzle.museum]
+  }
 }
 
 // The bone that would hold this one isn't on the stand.
@@ -26,7 +63,12 @@ const rules = "A skeleton passes when it has every part, its stains could come f
   + "and a bone only fits a socket of its own shape. Beware: a skeleton can pass while it wears a "
   + "bone that another one needs."
 
-pub fn Game.new(take puzzle: Puzzle) -> Game { Game { puzzle } }
+pub fn Game.new(take puzzle: Puzzle) -> Game {
+  proved require is_fair(puzzle) and not is_restored(puzzle.species, puzzle.museum)
+  claim identical(result.puzzle, puzzle) and result.history.is_empty() and not result.is_over
+
+  Game { puzzle }
+}
 
 pub fn Game.opening(self) -> List<Text> {
   advice =
@@ -35,6 +77,27 @@ pub fn Game.opening(self) -> List<Text> {
 }
 
 pub fn Game.respond(edit self, line: Str) -> List<Text> {
+  spec parsed = command.parse(line, old @puzzle.museum)
+
+  // A line that's refused changes nothing. Only a move or an undo changes the hall or the count.
+  claim if parsed fails _ { identical(self, old self) }
+  claim if parsed returns typed {
+    match typed {
+      some(:move(move)) => has_played(old self, move, self)
+      some(:undo) => has_undone(old self, self)
+      some(:quit) => identical(self, Game { ..old self, is_over: true })
+      else => identical(self, old self)
+    }
+  }
+
+  // The game ends when the hall is restored or the player quits, and at no other time.
+  claim if not old @is_over { @is_over == (@is_won() or parsed returns some(:quit)) }
+
+  // The answer closes with the ending if the hall is restored. Otherwise there's no ending.
+  claim if not old @is_over {
+    if @is_won() { closes_with(result, @ending()) } else { Game.ending never called }
+  }
+
   typed = command.parse(line, @puzzle.museum) catch e { return paragraph(@mistake_text(e)) }
   match typed else return [] {
     :move(move) => @play(move)
@@ -52,8 +115,14 @@ pub fn Game.respond(edit self, line: Str) -> List<Text> {
   }
 }
 
+spec fn closes_with(lines: [Text], last: [Text]) -> Bool {
+  last.size <= lines.size and lines[lines.size - last.size..] == last
+}
+
 fn Game.play(edit self, move: Move) -> List<Text> {
   proved require command.is_within(move, @puzzle.museum)
+  claim has_played(old self, move, self)
+  claim @is_over == (old @is_over or @is_won())
 
   before = copy @puzzle.museum
   apply(edit @puzzle.museum, move) catch e {
@@ -63,12 +132,11 @@ fn Game.play(edit self, move: Move) -> List<Text> {
     })
   }
 
-  changes = @show_changes(before)
   @history.push(before)
-  if not @puzzle.is_solved() { return changes }
+  if not @puzzle.is_solved() { return @show_changes(before) }
 
   @is_over = true
-  wording.spaced([changes, @ending()])
+  @show_changes(before) + [""] + @ending()
 }
 
 spec fn is_legal(move: Move, hall: Museum) -> Bool {
@@ -172,6 +240,10 @@ fn Game.report(self, stand: Stand) -> List<Text> {
 }
 
 fn Game.ending(self) -> List<Text> {
+  // What this says is true.
+  proved require @is_won()
+  proved require every id in 0..@puzzle.museum.crate.size { not wears_wrongly(@puzzle, id) }
+
   mounted = @puzzle.museum
   var lines: List<Text> = ["Every skeleton passes, and every beast has its own head."]
   for id in mounted.bones_of(:skull).sorted_by(id => @puzzle.owners[id]) {

@@ -49,6 +49,17 @@ test "a refused move says why" {
   expect game.say("attach 5 to A") == "A has no neck to hold domed skull 5."
 }
 
+test "the count at the end leaves out moves that were refused or taken back" {
+  var game = Game(swapped_heads())
+  for line in [
+    "undo", "swap 15 16", "detach 3", "dance", "hint", "undo", "detach 9", "attach 9 7",
+  ] {
+    _ = game.respond(line)
+  }
+
+  expect game.say("swap 5 6").ends_with("You restored the hall in 3 moves.")
+}
+
 test "undo takes back moves, and not refusals" {
   var game = Game(swapped_heads())
   for line in ["detach 3 alone", "swap 15 16", "swap 1 2", "undo", "undo"] {

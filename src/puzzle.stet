@@ -28,7 +28,7 @@ pub spec fn is_fair(puzzle: Puzzle) -> Bool {
 }
 
 // This bone is a skull, and is mounted on a beast that isn't its owner.
-spec fn wears_wrongly(puzzle: Puzzle, id: Int) -> Bool {
+pub spec fn wears_wrongly(puzzle: Puzzle, id: Int) -> Bool {
   puzzle.museum.crate.get(id) is some(bone)
     and bone.part == :skull
     and puzzle.museum.stand_under(id) is some(stand)
@@ -74,12 +74,16 @@ pub fn generate(seed: u32, beast_count: BeastCount) -> Puzzle {
   // At least one beast wears the wrong head.
   claim any id in 0..result.museum.crate.size { wears_wrongly(result, id) }
 
+  // So there's something to do.
+  claim not is_restored(result.species, result.museum)
+
   var rng = random.new(seed)
   loop {
     found = dig.excavate(edit rng, beast_count)
     species = write_notes(edit rng, found) else continue
     for _ in 0..jumbles_per_dig {
       made = Puzzle { species, owners: found.owners, museum: jumble(edit rng, found) }
+      proof restored_has_right_heads(made)
       if made.shows_a_wrong_head() { return made }
     }
   }
@@ -221,11 +225,6 @@ pub fn Puzzle.is_solved(self) -> Bool {
     if not @verdict(stand).passes() { return false }
   }
 
-  prove if is_fair(self) {
-    rivals.is_restoration(@museum.crate, @species, wearers(@museum))
-  } by {
-    solved_is_restoration(@species, @museum, wearers(@museum))
-  }
-
+  proof restored_has_right_heads(self)
   true
 }

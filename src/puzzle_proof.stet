@@ -28,6 +28,16 @@ spec fn wearers(mounted: Museum) -> List<Stand> {
   range_list(0, mounted.crate.size).map(id => mounted.stand_under(id) else 0)
 }
 
+pub proof fn restored_has_right_heads(puzzle: Puzzle) {
+  claim if is_fair(puzzle) and is_restored(puzzle.species, puzzle.museum) {
+    every id in 0..puzzle.museum.crate.size { not wears_wrongly(puzzle, id) }
+  }
+
+  if is_fair(puzzle) and is_restored(puzzle.species, puzzle.museum) {
+    solved_is_restoration(puzzle.species, puzzle.museum, wearers(puzzle.museum))
+  }
+}
+
 proof fn solved_is_restoration(species: [Species], mounted: Museum, worn_by: [Stand]) {
   require mounted.stand_count == species.size and worn_by.size == mounted.crate.size
   require every id, stand in worn_by { mounted.stand_under(id) == stand and stand < species.size }
