@@ -1,11 +1,15 @@
 // Answers each line that the player types, with the lines to print.
+part game_proof
+
 import ./anatomy { Bone, BoneId, Part }
 import ./command { Command, Mistake, Move, Verb }
 import ./explain
 import ./museum { Museum, Place, Refusal, Stand }
 import ./notebook
+import ./notes { Species }
 import ./outline
 import ./puzzle { Puzzle, is_fair, is_restored, wears_wrongly }
+import ./rivals { has_part, is_restoration }
 import ./wording { bone_name, capitalized, paragraph, stand_letter }
 
 pub type Game {

@@ -56,3 +56,14 @@ proof fn solved_is_restoration(species: [Species], mounted: Museum, worn_by: [St
     prove is_sound(species[worn_by[a]], mounted, worn_by[a])
   }
 }
+
+// The other way round: a hall that's mounted as a restoration says is one that wins.
+pub proof fn restoration_is_restored(species: [Species], mounted: Museum, owners: [Stand]) {
+  require rivals.is_restoration(mounted.crate, species, owners)
+  require every id, stand in owners { mounted.stand_under(id) == stand }
+  claim is_restored(species, mounted)
+
+  prove every stand in 0..species.size, part: Part { is_mounted(mounted, stand, part) } by {
+    prove rivals.has_part(mounted.crate, owners, stand, part)
+  }
+}

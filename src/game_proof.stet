@@ -1,0 +1,80 @@
+// Why every game can be won, whatever has been played so far.
+part of game
+
+// The program never calls this. It's the proof: these moves are all accepted, and restore the hall.
+pub fn Game.restored_hall(self) -> Museum {
+  claim succeeds and is_restored(@puzzle.species, result)
+  claim never panics
+  claim terminates
+
+  var hall = copy @puzzle.museum
+  clear_stands(edit hall)
+  for at, part in Part.all {
+    invariant has_same_bones(hall, @puzzle.museum) and is_rebuilt_to(hall, @puzzle.owners, at, 0)
+
+    for id, owner in @puzzle.owners {
+      invariant has_same_bones(hall, @puzzle.museum) and is_rebuilt_to(hall, @puzzle.owners, at, id)
+
+      if hall.crate[id].part != part { continue }
+      spec before = hall
+      proof next_bone_fits(hall, @puzzle.species, @puzzle.owners, id)
+      apply(edit hall, :attach(id, :stand(owner)))
+      proof others_stay(before, hall, id)
+    }
+  }
+
+  proof puzzle.restoration_is_restored(@puzzle.species, hall, @puzzle.owners)
+  hall
+}
+
+fn clear_stands(edit hall: Museum) {
+  claim succeeds
+    and has_same_bones(hall, old hall)
+    and every place in hall.places { place == :bench }
+
+  for id in 0..hall.crate.size {
+    invariant has_same_bones(hall, old hall)
+      and every earlier in 0..id { hall.places[earlier] == :bench }
+
+    if hall.places[id] != :bench { apply(edit hall, :detach(id, :limb)) }
+  }
+}
+
+// The bones of earlier parts, and this part's bones before `next`, are on their owners. The rest
+// are on the bench.
+spec fn is_rebuilt_to(hall: Museum, owners: [Stand], part: Int, next: Int) -> Bool {
+  owners.size == hall.crate.size and every id, bone in hall.crate {
+    if Int(bone.part) < part or (Int(bone.part) == part and id < next) {
+      hall.stand_under(id) == owners[id]
+    } else {
+      hall.places[id] == :bench
+    }
+  }
+}
+
+proof fn next_bone_fits(hall: Museum, species: [Species], owners: [Stand], id: BoneId) {
+  require hall.stand_count == species.size and is_restoration(hall.crate, species, owners)
+  require id < hall.crate.size and is_rebuilt_to(hall, owners, Int(hall.crate[id].part), id)
+  claim is_legal(:attach(id, :stand(owners[id])), hall)
+
+  (part, owner) = (hall.crate[id].part, owners[id])
+  if part.parent is some(parent) {
+    prove has_part(hall.crate, owners, owner, parent)
+    prove every holder, bone in hall.crate {
+      if owners[holder] == owner and bone.part == parent {
+        hall.is_place_for(part, owner, :socket(holder)) and hall.can_move_limb(id, :socket(holder))
+      }
+    }
+  } else {
+    prove hall.is_place_for(part, owner, :stand(owner)) and hall.can_move_limb(id, :stand(owner))
+  }
+}
+
+// Moving a bone from the bench takes no bone off a skeleton.
+proof fn others_stay(before: Museum, after: Museum, id: BoneId) {
+  require has_same_bones(before, after) and before.places.get(id) == Place.bench
+  require every other, now in after.places { other == id or now == before.places[other] }
+  claim every other in 0..before.crate.size {
+    if before.stand_under(other) is some(stand) { after.stand_under(other) == stand }
+  }
+}
