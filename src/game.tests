@@ -1,4 +1,8 @@
+import random { Rng }
+import ./anatomy { Stain }
+import ./dig { BeastCount }
 import ./samples { swapped_heads }
+import ./screen { Saying, Screen }
 
 fn Game.say(edit self, line: Str) -> Text { @respond(line).join(" ") }
 
@@ -113,4 +117,58 @@ test "the moves in the proof restore the sample" {
   var game = Game(swapped_heads())
   _ = game.respond("swap 1 2")
   expect game.restored_hall().skeleton(0) == [0, 2, 4, 6, 8, 10, 12, 14]
+}
+
+// Most of these are legal, and some leave bones on the bench or stands empty.
+fn random_move(edit rng: Rng, beast_count: Int) -> Text {
+  first = rng.below(8) * beast_count + 1
+  (a, b) = (first + rng.below(beast_count), first + rng.below(beast_count))
+  reach = if rng.chance(0.5) { "alone" } else { "" }
+  match rng.below(6) {
+    0 => "detach {a} {reach}"
+    1 | 2 => "attach {a} to {stand_letter(b - first)}"
+    else => "swap {a} {b} {reach}"
+  }
+}
+
+fn Game.seen(edit self) -> Screen { screen.read(@respond("notes") + [""] + @respond("look")) }
+
+fn expect_whole_evidence(seen: Screen, held: Puzzle) {
+  expect seen.species.size == held.species.size
+  for stand, species in held.species {
+    noted = seen.species[stand]
+    expect noted.letter == "ABCDEF"[stand..stand + 1] and noted.name == species.name
+    shares =
+      species.shares.map((part, share) => (Text(part.name), (Int(share.low), Int(share.high))))
+    expect noted.shares == Map.of_pairs(shares)
+    expect noted.remarks.map(remark => remark.says) == species.remarks.map(remark => match remark {
+      :never_in(stain) => Saying.never_in(stain.name)
+      :jointed(part, shape) => Saying.jointed(part.name, shape.name)
+    })
+  }
+
+  expect seen.layers.map(((stain, _)) => stain) == Stain.all.map(stain => Text(stain.name))
+  expect seen.bones.size == held.museum.crate.size
+  for id, bone in held.museum.crate {
+    shown = seen.bones[id]
+    expect shown.number == id + 1 and shown.part == bone.part.name
+    expect shown.length == bone.length and shown.stain == bone.stain.name
+    expect (shown.joint else "cradle") == bone.shape.name
+    expect shown.sockets
+      == Map.of(bone.sockets, each => (Text(each.part.name), Text(each.shape.name)))
+    expect shown.letter == held.museum.stand_of(id).map(stand => seen.species[stand].letter)
+    expect shown.holder == if held.museum.places[id] is :socket(holder) { holder + 1 } else { none }
+  }
+}
+
+test "every note, joint, length and stain can be read from the screen" (
+  seed: u32,
+  count: BeastCount,
+) {
+  var game = Game(puzzle.generate(seed, count)), rng = random.new(seed)
+  expect_whole_evidence(screen.read(game.opening()), game.puzzle)
+  for _ in 0..3 {
+    for _ in 0..6 { _ = game.respond(random_move(edit rng, count)) }
+    expect_whole_evidence(game.seen(), game.puzzle)
+  }
 }
