@@ -1,4 +1,5 @@
 import ./samples { swapped_heads }
+import ./sizes { Share }
 
 fn said(puzzle: Puzzle, stand: Stand) -> Text {
   verdict(puzzle, stand).map(line => line.trim()).join(" ")
@@ -38,4 +39,11 @@ test "distant stains name both layers" {
   expect stain_clash(crate, 0, 4)
     == "Spine 1 lay in the ochre sand and domed skull 5 lay in the black shale, "
       + "and those layers don't touch."
+}
+
+test "a size is given as one number if only that one agrees" {
+  var sample = swapped_heads()
+  sample.museum.swap_limbs(4, 5)
+  sample.species[0].add(:proportion(:tail, Share { low: 25, high: 28 }))
+  expect said(sample, 0) == "✓ Passes, at a body size of 200 cm."
 }

@@ -1,6 +1,7 @@
 import random { Rng }
 import ./anatomy { Stain }
 import ./dig { BeastCount }
+import ./referee
 import ./samples { swapped_heads }
 import ./screen { Saying, Screen }
 
@@ -108,6 +109,14 @@ test "whatever is played, the outlines show every bone exactly once" (
   }
 }
 
+test "a mistake says what to type" {
+  var game = Game(swapped_heads())
+  expect game.say("dance") == "That isn't a command. Type \"help\" for a list."
+  expect game.say("undo 2") == "Type \"undo\" to take back a move."
+  expect game.say("measure wing")
+    == "You can measure a spine, neck, skull, arm, claw, leg, foot or tail."
+}
+
 test "any line is answered without control characters" (line: Text) {
   var game = Game(swapped_heads())
   expect game.say(line).char_list().all(c => not c.is_unsafe_to_print())
@@ -170,5 +179,43 @@ test "every note, joint, length and stain can be read from the screen" (
   for _ in 0..3 {
     for _ in 0..6 { _ = game.respond(random_move(edit rng, count)) }
     expect_whole_evidence(game.seen(), game.puzzle)
+  }
+}
+
+test "every size and fault that's printed follows from the printed evidence" (
+  seed: u32,
+  count: BeastCount,
+) {
+  var game = Game(puzzle.generate(seed, count)), rng = random.new(seed)
+  referee.expect_true_verdicts(screen.read(game.opening()))
+  for part in Part.all {
+    for _ in 0..2 { _ = game.respond(random_move(edit rng, count)) }
+    seen = game.seen()
+    referee.expect_true_verdicts(seen)
+    table = game.respond("measure {part.name}").last_items(count + 1)
+    expect table.map(row => screen.words(row).join(" ")) == referee.measurements(seen, part.name)
+  }
+}
+
+test "a move prints the skeletons that it changed, as look does" (seed: u32, count: BeastCount) {
+  var game = Game(puzzle.generate(seed, count)), rng = random.new(seed)
+  for _ in 0..8 {
+    (before, moves) = (game.seen(), game.history.size)
+    answer = game.respond(if rng.chance(0.2) { "undo" } else { random_move(edit rng, count) })
+    if game.history.size == moves or game.is_over { continue }
+
+    after = game.seen()
+    var expected = List<Text>()
+    for species in after.species {
+      changed = after.bones.any(bone => {
+        (bone.letter == species.letter) != (before.bones[bone.number - 1].letter == species.letter)
+      })
+
+      if changed { expected += game.respond("look {species.letter}") + [""] }
+    }
+
+    whole = game.respond("look")
+    rest = whole.find_where(line => line.starts_with("On the bench")) else whole.size - 1
+    expect answer == expected + whole[rest..]
   }
 }
