@@ -1,5 +1,8 @@
 // These tests run the real main on a simulated machine.
+import random
 import server/scenarios { run_command }
+import ./screen
+import ./solver
 
 fn with_program(scene: fn()) { scenarios.run(main, autostart: false, scene) }
 
@@ -28,4 +31,43 @@ test "an option that's out of range is refused" with scenarios {
       expect refused.exit_code == 2 and refused.stdout == ""
     }
   })
+}
+
+// Any solution should win, so `choice` picks one.
+fn win_from_the_screen(seed: u32, count: BeastCount, choice: u16) {
+  options = "--beasts {count} --seed {seed}"
+  seen = screen.read(run_command(options).stdout.lines().map(line => Text(line)))
+  var choices = solver.candidates(seen), rng = random.new(choice)
+  for edit each in choices { rng.shuffle(edit each) }
+  hall = solver.solve(choices) else panic("the screen allows no solution")
+
+  at = seen.parts.find("skull") else panic("no skulls")
+  skulls = hall.map(skeleton => skeleton[at])
+  for stand, skull in skulls {
+    var with_another_head = copy choices
+    with_another_head[stand].retain(skeleton => skeleton[at] != skull)
+    expect solver.solve(with_another_head) is none
+  }
+
+  expect any stand, skull in skulls { seen.bones[skull - 1].letter != seen.species[stand].letter }
+
+  var ending = "Every skeleton passes, and every beast has its own head.\n"
+  for stand, skull in skulls {
+    ending.add(
+      "  The {seen.species[stand].name} was {screen.words(seen.bones[skull - 1].name)[0]}.\n"
+    )
+  }
+
+  ending.add("You restored the hall in {2 * seen.bones.size} moves.\n\n")
+  typed = solver.commands(seen, hall) + ["undo"]
+  played = run_command(options, input: typed.join("\n"))
+  expect played.exit_code == 0 and played.stdout.ends_with(ending)
+}
+
+test "the screen alone settles every skull, and is enough to win" (
+  seed: u32,
+  count: BeastCount,
+  choice: u16,
+) with scenarios {
+  with_program(() => win_from_the_screen(seed, count, choice))
 }
