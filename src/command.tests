@@ -1,3 +1,4 @@
+import ./puzzle
 import ./samples { swapped_heads }
 
 fn typed(line: Str) -> Command? { parse(line, swapped_heads().museum) }
@@ -31,4 +32,20 @@ test "other mistakes say which command was meant" {
 test "a part is measured by its name, or by a bone's number" {
   expect typed("measure {each("foot", "feet", "13")}") == :measure(:foot)
   expect typed("measure wing") fails :no_such_part
+}
+
+test "every bone's number and every stand's letter names its own" {
+  hall = puzzle.generate(1, 6).museum
+  for a in 0..48 {
+    expect parse("detach {a + 1}", hall) == :move(:detach(a, :limb))
+    expect parse("measure {a + 1}", hall) == :measure(hall.crate[a].part)
+    for b in 0..48 {
+      expect parse("swap {a + 1} {b + 1}", hall) == :move(:swap(a, b, :limb))
+      expect parse("attach {a + 1} to {b + 1}", hall) == :move(:attach(a, :bone(b)))
+    }
+
+    for at, letter in ["A", "B", "C", "D", "E", "F"] {
+      expect parse("attach {a + 1} to {letter}", hall) == :move(:attach(a, :stand(at)))
+    }
+  }
 }

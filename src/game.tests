@@ -219,3 +219,24 @@ test "a move prints the skeletons that it changed, as look does" (seed: u32, cou
     expect answer == expected + whole[rest..]
   }
 }
+
+test "a hint gives the true owner of a misplaced bone, and a skull's only last" (
+  seed: u32,
+  count: BeastCount,
+) {
+  var game = Game(puzzle.generate(seed, count)), rng = random.new(seed)
+  for _ in 0..8 {
+    (hall, owners) = (game.puzzle.museum, game.puzzle.owners)
+    misplaced =
+      List.filled_by(owners.size, id => Size(id)).filter(id => hall.stand_of(id) != owners[id])
+    others = misplaced.filter(id => hall.crate[id].part != :skull)
+    fair_hints = (if others.is_empty() { misplaced } else { others }).map(id => {
+      owner = "{game.puzzle.species[owners[id]].name} ({stand_letter(owners[id])})"
+      "An old photograph of the dig shows {bone_name(hall.crate, id)} in the {owner}."
+    })
+
+    expect fair_hints.has(game.say("hint"))
+    _ = game.respond(random_move(edit rng, count))
+    if game.is_over { break }
+  }
+}

@@ -36,3 +36,47 @@ test "the first screen explains a wrong head by its size" (seed: u32) {
 test "a seed always makes the same puzzle" {
   expect generate(7, 4) == generate(7, 4) and generate(7, 4) != generate(8, 4)
 }
+
+test "the notes begin with the proportions of the spine and three other parts" (seed: u32) {
+  var rng = random.new(seed)
+  for beast in dig.excavate(edit rng, 3).beasts {
+    noted = opening_notes(edit rng, beast)
+    expect noted.shares.size == 4 and noted.shares.has(:spine) and noted.remarks.is_empty()
+  }
+}
+
+test "a rival passes on every stand, and each note that's offered rules it out" (
+  seed: u32,
+  count: BeastCount,
+) {
+  var rng = random.new(seed)
+  found = dig.excavate(edit rng, count)
+  species = found.beasts.map(beast => opening_notes(edit rng, beast))
+  rival = rivals.find_rival(found.crate, species, found.owners) else return
+  expect rival.any(each => each.part == :skull and each.stand != found.owners[each.bone])
+
+  var hall = Puzzle { species, owners: found.owners, museum: Museum(found.crate, count) }
+  for each in rival.sorted_by(each => each.bone) {
+    place = hall.museum.place_for(each.part, each.stand) else panic("no holder")
+    hall.museum.move_limb(each.bone, place)
+  }
+
+  expect hall.is_solved()
+  for (stand, note) in refutations(found, species, rival) {
+    var amended = copy hall
+    amended.species[stand].add(note)
+    expect not amended.is_solved()
+  }
+}
+
+fn has_a_misplaced_spine(puzzle: Puzzle) -> Bool {
+  puzzle.museum.bones_of(:spine).any(id => puzzle.museum.stand_of(id) != puzzle.owners[id])
+}
+
+test "spines begin on the wrong stands only with five beasts or more" {
+  count = each(3..=6)
+  expect List
+      .filled_by(20, seed => generate(u32(seed), count))
+      .any(puzzle => has_a_misplaced_spine(puzzle))
+    == (count >= 5)
+}
