@@ -86,9 +86,7 @@ pub fn excavate(edit rng: Rng, beast_count: BeastCount) -> Dig {
     found.append(bones.map(bone => (bone, Stand(stand))))
   }
 
-  spec in_order = found
   rng.shuffle(edit found)
-  proof reordered_remains(beasts, found, in_order)
   spec shuffled = found
   found.sort_by(((bone, _)) => Int(bone.part))
   proof reordered_remains(beasts, found, shuffled)

@@ -21,9 +21,6 @@ spec fn get_along(a: (Bone, Stand), b: (Bone, Stand)) -> Bool {
 proof fn reordered_remains(beasts: [Beast], now: [(Bone, Stand)], before: [(Bone, Stand)]) {
   require is_permutation(now, before) and are_remains(beasts, before)
   claim are_remains(beasts, now)
-
-  permutation_has_same_items(now, before)
-  permutation_all_pairs(now, before, (a, b) => get_along(a, b) and get_along(b, a))
 }
 
 // There's one bone for each part, in order, and they fit together.
@@ -50,9 +47,5 @@ proof fn one_more_beast(beasts: [Beast], beast: Beast, found: [(Bone, Stand)], b
   all = found + bones.map(bone => (bone, Stand(beasts.size)))
   prove every part: Part { includes(all, beasts.size, part) } by {
     prove all[found.size + Int(part)].0.part == part
-  }
-
-  prove every stand in 0..beasts.size, part: Part { includes(all, stand, part) } by {
-    prove includes(found, stand, part)
   }
 }

@@ -10,8 +10,6 @@ pub fn Game.restored_hall(self) -> Museum {
   var hall = copy @puzzle.museum
   clear_stands(edit hall)
   for at, part in Part.all {
-    invariant has_same_bones(hall, @puzzle.museum) and is_rebuilt_to(hall, @puzzle.owners, at, 0)
-
     for id, owner in @puzzle.owners {
       invariant has_same_bones(hall, @puzzle.museum) and is_rebuilt_to(hall, @puzzle.owners, at, id)
 
@@ -33,9 +31,6 @@ fn clear_stands(edit hall: Museum) {
     and every place in hall.places { place == :bench }
 
   for id in 0..hall.crate.size {
-    invariant has_same_bones(hall, old hall)
-      and every earlier in 0..id { hall.places[earlier] == :bench }
-
     if hall.places[id] != :bench { apply(edit hall, :detach(id, :limb)) }
   }
 }

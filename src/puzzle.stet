@@ -101,6 +101,7 @@ fn write_notes(edit rng: Rng, found: Dig) -> List<Species>? {
 
   var species = found.beasts.map(beast => opening_notes(edit rng, beast))
   while rivals.find_rival(found.crate, species, found.owners) is some(rival) {
+    // Only true facts are noted, so no note can rule out the true owners.
     invariant species.size == found.beasts.size
       and every stand, each in species { notes_only_facts(each, found.beasts[stand]) }
 

@@ -63,7 +63,5 @@ pub proof fn restoration_is_restored(species: [Species], mounted: Museum, owners
   require every id, stand in owners { mounted.stand_under(id) == stand }
   claim is_restored(species, mounted)
 
-  prove every stand in 0..species.size, part: Part { is_mounted(mounted, stand, part) } by {
-    prove rivals.has_part(mounted.crate, owners, stand, part)
-  }
+  prove every stand in 0..species.size, part: Part { is_mounted(mounted, stand, part) }
 }
