@@ -15,7 +15,9 @@
 4. When I'm told that two bones imply animals of different sizes, no size suits them both.
 5. Every puzzle can be won, and the evidence leaves each skull only one possible owner.
 6. Every puzzle begins with at least one wrong head, which fits its socket perfectly.
-7. A move that's refused changes nothing.
+7. A move that fits is accepted, and a line that's refused changes nothing.
+8. I win as soon as every skeleton passes, and never before.
+9. All the evidence that settles the skulls is on the screen.
 
 ## Other rules that a player would notice
 - Body sizes are whole centimeters, and a proportion includes both of its ends.

@@ -39,17 +39,45 @@ the field notes. A skeleton can pass while it wears a bone that another one need
 | `undo`, `hint`, `help`, `quit` | |
 
 ## What's proved
-- Every bone is always in exactly one place. No socket or stand holds two bones, or one that doesn't
-  fit it. A detach, attach or swap that's refused leaves every bone where it was.
-- A skeleton passes exactly when it's whole, one body size agrees with all its measurements, its
-  stains are close enough, and the notes allow its bones.
-- When two bones are blamed for their sizes, both are in that skeleton, and no size suits them both.
-- In every puzzle that's made, the evidence leaves each skull at most one possible owner. So nobody
-  can win with a wrong head. Nor can they with a bone left over.
+Puzzles:
+- Every puzzle that's made can be won, from any position that play has reached, by detaching and
+  attaching bones. Every field note is true of the beast's own bones.
+- The evidence leaves each skull exactly one possible owner. Moves and undo never change the evidence.
+- A puzzle begins with every bone mounted.
 
-That a puzzle begins with a wrong head is checked each time that one is made.
+Moves:
+- Every bone is always in exactly one place. No socket or stand holds two bones, or one that doesn't
+  fit it.
+- A detach, attach or swap is accepted exactly when it changes something, and every bone that it moves
+  fits a place that's free. A swap also needs two bones of one part. Each move puts the bones where
+  the table above says, moves no others, and adds one to the count of moves.
+- Undo brings back the hall and the count from before the last move. No other line changes either of
+  them, and nor does a line that's refused.
+
+Verdicts:
+- A skeleton passes exactly when it's whole, one body size agrees with all its measurements, its
+  stains are close enough, and the notes allow its bones. The sizes that are found for it are just
+  those that agree with all its bones.
+- Every bone that's blamed is in that skeleton. No size suits two that are blamed for their sizes. Two
+  that are blamed for their stains are its highest and lowest, in layers that don't touch. One that's
+  blamed for a note does go against it. The parts that are called missing are just those that are.
+- The ending comes exactly when every skeleton passes and no bone is left over. Nobody reaches it with
+  a wrong head. No line ends the game in any other way but `quit`.
+
+That a puzzle begins with a wrong head, and so isn't already won, is checked each time that one is made.
+
+The proofs begin once a line has been read as a command, and stop before anything is put into words.
+They're about puzzles and answers that do get made, and don't rule out a crash or a long wait while a
+puzzle is made or printed. The claims state the rules for joints, notes and sizes in their own terms,
+apart from the code. They take the order of the layers from its table.
 
 ## What's only tested
-- That a puzzle is made for every seed, that it begins with every bone mounted, and that it can be won.
-- Which bones a swap or a lone detach moves, and that undo puts them back.
-- Reading commands, and all that's printed, including that the outlines show each bone once.
+- That a puzzle is made for every seed, and promptly.
+- Which command a line is read as, and that main passes on each line and prints each answer.
+- All that's printed. The tests read generated puzzles of every size back from the screen, and check
+  that each note, joint, length and stain is there. From those alone they work out each implied size,
+  verdict and `measure` table again, find that each skull has one owner, and win the game.
+- Hints, and the reasons that are given for a refusal.
+- Which notes a puzzle begins with, that a later one rules out a real rival, where the spines begin,
+  that the first screen blames a wrong head for its size, and that the two bones blamed for their
+  sizes are the furthest apart.
