@@ -240,3 +240,10 @@ test "a hint gives the true owner of a misplaced bone, and a skull's only last" 
     if game.is_over { break }
   }
 }
+
+// A 154 cm spine at 33% and a 70 cm skull at 15% both suit an animal of 466⅔ cm.
+test "bones that clash only in whole centimeters come with that rule" {
+  said = screen.words(Game(puzzle.generate(250, 3)).opening().join(" ")).join(" ")
+  expect said.contains("Spine 1 and tusked skull 9 imply animals of different sizes.")
+  expect said.contains("Body sizes are whole centimeters")
+}
