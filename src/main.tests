@@ -71,3 +71,8 @@ test "the screen alone settles every skull, and is enough to win" (
 ) with scenarios {
   with_program(() => win_from_the_screen(seed, count, choice))
 }
+
+test "the screen settles a skull whose rival misses by less than a centimeter" with scenarios {
+  (seed, count) = each((87, 3), (80, 4), (2, 5), (61, 6))
+  with_program(() => win_from_the_screen(u32(seed), count, 0))
+}

@@ -20,6 +20,22 @@ pub fn sizes(species: SeenSpecies, bone: SeenBone) -> (Int, Int)? {
   (least, greatest)
 }
 
+// Any size will do, even one with a fraction, unless the screen rules it out.
+pub fn have_a_common_size(seen: Screen, species: SeenSpecies, a: SeenBone, b: SeenBone) -> Bool {
+  can_reach(seen, species, a, b) and can_reach(seen, species, b, a)
+}
+
+// The greatest size that suits `small` is no less than the least that suits `large`.
+fn can_reach(seen: Screen, species: SeenSpecies, small: SeenBone, large: SeenBone) -> Bool {
+  (low, _) = species.shares.get(small.part) else return true
+  (_, high) = species.shares.get(large.part) else return true
+  if seen.has_whole_sizes {
+    100 * small.length / low * high >= 100 * large.length
+  } else {
+    small.length * high >= large.length * low
+  }
+}
+
 pub fn broken_remark(species: SeenSpecies, bone: SeenBone) -> SeenRemark? {
   species.remarks.first_where(remark => match remark.says {
     :never_in(stain) => bone.stain == stain
@@ -61,7 +77,7 @@ pub fn expect_true_verdicts(seen: Screen) {
 fn faults(seen: Screen, species: SeenSpecies, bones: [SeenBone]) -> List<List<Text>> {
   var found = [
     missing_parts(seen, bones),
-    size_clashes(species, bones),
+    size_clashes(seen, species, bones),
     stain_clashes(seen, bones),
   ].map(each => each)
   for bone in bones {
@@ -84,13 +100,14 @@ fn missing_parts(seen: Screen, bones: [SeenBone]) -> List<Text> {
   ]
 }
 
-fn size_clashes(species: SeenSpecies, bones: [SeenBone]) -> List<Text> {
+fn size_clashes(seen: Screen, species: SeenSpecies, bones: [SeenBone]) -> List<Text> {
   measured = bones.filter_map(bone => (copy bone, try sizes(species, bone)))
   var found = List<Text>()
   for (small, (_, at_most)) in measured {
     for (large, (at_least, _)) in measured {
       is_widest = measured.all(((_, range)) => range.0 <= at_least and range.1 >= at_most)
       if at_most >= at_least or not is_widest { continue }
+      expect not have_a_common_size(seen, species, small, large)
       found.push(
         sentence(
           "{small.name} and {large.name} imply animals of different sizes. "

@@ -28,6 +28,7 @@ pub type Saying = never_in(stain: Text) | jointed(part: Text, shape: Text)
 pub data Screen {
   parts: List<Text> = [],
   layers: List<(Text, Text)> = [],  // Each stain and its rock, from the top down.
+  has_whole_sizes: Bool = false,    // The notes rule out a body size such as 466.5 cm.
   species: List<SeenSpecies> = [],
   bones: List<SeenBone> = [],  // In order of their numbers.
   marks: Text = "",
@@ -80,7 +81,13 @@ fn Screen.read_notes(edit self, lines: [Text]) {
     @layers.push((stain, rock))
   }
 
-  for sentence in notes[1..] { @read_remark(sentence) }
+  for sentence in notes[1..] {
+    if sentence.starts_with("Body sizes are whole centimeters") {
+      @has_whole_sizes = true
+    } else {
+      @read_remark(sentence)
+    }
+  }
 }
 
 fn Screen.read_remark(edit self, sentence: Str) {

@@ -52,19 +52,18 @@ pub fn commands(seen: Screen, hall: [Skeleton]) -> List<Text> {
   lines
 }
 
+// Testing bones in pairs is enough, since ranges that all overlap each other have a size in common.
 fn passing_skeletons(seen: Screen, species: SeenSpecies) -> List<Skeleton> {
-  sizes = seen.bones.map(bone => referee.sizes(species, bone))
   var skeletons: List<Skeleton> = [[]]
   for part in seen.parts {
     bones =
       seen.bones.filter(bone => bone.part == part and referee.broken_remark(species, bone) is none)
     skeletons = skeletons.flat_map(skeleton => {
       bones
-        .filter(
-          bone => skeleton.all(number => can_share_a_beast(seen, seen.bones[number - 1], bone))
-        )
+        .filter(bone => {
+          skeleton.all(number => can_share_a_beast(seen, species, seen.bones[number - 1], bone))
+        })
         .map(bone => skeleton + [bone.number])
-        .filter(longer => have_a_common_size(longer.filter_map(number => sizes[number - 1])))
     })
   }
 
@@ -72,12 +71,13 @@ fn passing_skeletons(seen: Screen, species: SeenSpecies) -> List<Skeleton> {
 }
 
 // The later bone's part comes after the earlier one's, so only it can hang from the other.
-fn can_share_a_beast(seen: Screen, earlier: SeenBone, later: SeenBone) -> Bool {
+fn can_share_a_beast(
+  seen: Screen,
+  species: SeenSpecies,
+  earlier: SeenBone,
+  later: SeenBone,
+) -> Bool {
   if earlier.sockets.get(later.part) is some(shape) and later.joint != shape { return false }
   (referee.depth(seen, earlier) - referee.depth(seen, later)).abs() <= 1
-}
-
-fn have_a_common_size(ranges: [(Int, Int)]) -> Bool {
-  size = ranges.map(range => range.0).max() else return true
-  ranges.all(range => size <= range.1)
+    and referee.have_a_common_size(seen, species, earlier, later)
 }
