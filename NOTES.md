@@ -1,6 +1,9 @@
 # Notes
 
 ## Open questions about the spec
+- **Can a body size have a fraction?** Here it's whole centimeters, and the field notes say so. Two
+  bones that agree only at 466⅔ cm clash, and in 1% to 3% of puzzles a skull is settled by so fine
+  a margin. Exact sizes would need fractions on the screen, and would change those seeds' puzzles.
 - **Must every bone go back to its true owner?** The spec promises one owner only for skulls. So any
   arrangement that agrees with all the evidence wins, even if two tails could have been exchanged.
 - **What does a stain tell?** The spec doesn't say. Here a carcass lies in one layer, or across two
@@ -20,7 +23,6 @@
 9. All the evidence that settles the skulls is on the screen.
 
 ## Other rules that a player would notice
-- Body sizes are whole centimeters, and a proportion includes both of its ends.
 - The notes begin with the proportions of each species' spine and three other parts. Any further
   note, whether a proportion, a joint or a layer, was added to rule out a rival owner for a skull.
 - On the first screen, at least one wrong head is one of the two bones blamed for their sizes.

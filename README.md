@@ -26,7 +26,8 @@ Here is one of the skeletons from `tmp/main --seed 5`:
 ## How to play
 Move bones until every skeleton passes. One passes when it has all eight parts, one body size agrees
 with all its bones, its stains come from one layer or two that touch, and nothing in it goes against
-the field notes. A skeleton can pass while it wears a bone that another one needs.
+the field notes. Body sizes are whole centimeters, and a range includes both of its ends. A skeleton
+can pass while it wears a bone that another one needs.
 
 | Type | To |
 |-|-|

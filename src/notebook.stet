@@ -13,6 +13,10 @@ pub fn page(species: [Species]) -> List<Text> {
   }
 
   var lines: List<Text> = ["FIELD NOTES"] + wording.columns(rows)
+  lines += paragraph(
+    "Body sizes are whole centimeters, and a range includes both of its ends.",
+    "* ",
+  )
   layers = Stain.all.map(stain => "{stain.name} {stain.layer}").join(", ")
   lines += paragraph(
     "From the top down, the layers are {layers}. One carcass lies in one layer, or across two that touch.",

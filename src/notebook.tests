@@ -8,6 +8,7 @@ test "the notes give a table of proportions, and then the remarks" {
     "% of body size  spine  neck  skull  arm  claw  leg  foot  tail",
     "A Aldrodon      20-25  ?     22-25  ?    ?     ?    ?     ?",
     "B Brumopus      20-25  ?     22-25  ?    ?     ?    ?     ?",
+    "* Body sizes are whole centimeters, and a range includes both of its ends.",
     "* From the top down, the layers are white chalk, ochre sand, red clay, black",
     "  shale. One carcass lies in one layer, or across two that touch.",
     "* Every Aldrodon tail hung from a hinge joint.",

@@ -73,20 +73,23 @@ fn Screen.read_notes(edit self, lines: [Text]) {
     @species.push(species)
   }
 
-  notes = paragraphs(lines[end..]).map(note => Text(note.trim_prefix("* ")))
-  layers = notes[0].trim_prefix("From the top down, the layers are ")
-    .trim_suffix(". One carcass lies in one layer, or across two that touch.")
-  for layer in layers.split(',') {
-    [stain, rock] = words(layer) else panic("not a layer: {layer}")
-    @layers.push((stain, rock))
-  }
-
-  for sentence in notes[1..] {
+  for note in paragraphs(lines[end..]) {
+    sentence = note.trim_prefix("* ")
     if sentence.starts_with("Body sizes are whole centimeters") {
       @has_whole_sizes = true
+    } else if sentence.strip_prefix("From the top down, the layers are ") is some(layers) {
+      @read_layers(layers)
     } else {
       @read_remark(sentence)
     }
+  }
+}
+
+fn Screen.read_layers(edit self, text: Str) {
+  layers = text.trim_suffix(". One carcass lies in one layer, or across two that touch.")
+  for layer in layers.split(',') {
+    [stain, rock] = words(layer) else panic("not a layer: {layer}")
+    @layers.push((stain, rock))
   }
 }
 
