@@ -247,3 +247,10 @@ test "bones that clash only in whole centimeters come with that rule" {
   expect said.contains("Spine 1 and tusked skull 9 imply animals of different sizes.")
   expect said.contains("Body sizes are whole centimeters")
 }
+
+test "a table with sizes over 1000 cm fits in 80 columns" {
+  var game = Game(puzzle.generate(2574, 6))
+  table = game.respond("measure neck")
+  expect table.any(line => line.contains("900-1092"))
+  for line in table { expect line.char_count() <= 80 }
+}
