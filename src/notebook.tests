@@ -1,3 +1,5 @@
+import random
+import ./dig
 import ./samples { swapped_heads }
 
 test "the notes give a table of proportions, and then the remarks" {
@@ -27,4 +29,24 @@ test "a comparison tries each bone on each species" {
 
   expect comparison(sample.species, sample.museum, :tail).last_items(2)
     == ["15  A    50  ochre  hinge  ?     ?", "16  B   100  ochre  peg    no    ?"]
+}
+
+// Out of many digs, the longest bones are tried on the species with the least share for them.
+test "even the largest sizes fit in 80 columns" (seed: u32, part: Part) {
+  var rng = random.new(seed), bones = List<Bone>(), species = List<Species>()
+  for _ in 0..20 {
+    found = dig.excavate(edit rng, 6)
+    bones += found.crate.filter(bone => bone.part == part)
+    for beast in found.beasts {
+      var noted = Species { name: beast.name }
+      for fact in beast.facts.filter(fact => fact is :proportion(_, _)) { noted.add(fact) }
+      species.push(noted)
+    }
+  }
+
+  six = copy species.sorted_by(each => each.shares[part].low)[..6]
+  longest = copy bones.sorted_by(bone => bone.length).last_items(6)
+  for line in page(six) + comparison(six, Museum(longest, 6), part) {
+    expect line.char_count() <= 80
+  }
 }
