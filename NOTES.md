@@ -31,4 +31,5 @@
 - `attach` also takes a limb straight from another skeleton, and `swap` takes one from the bench.
 - A hint gives a bone's true owner, even where the evidence would allow another. Skulls come last.
 - The count of moves leaves out those that were refused or taken back.
+- Every line fits in 80 columns.
 - Nothing is saved. Winning, quitting and the end of input all exit with 0.

@@ -38,20 +38,24 @@ pub fn remark(name: Str, noted: Remark) -> Text {
 
 // Tries every bone of one part on every species.
 pub fn comparison(species: [Species], mounted: Museum, part: Part) -> List<Text> {
-  var header: List<Text> = ["#", "on", "cm", "stain", "joint"]
-  for stand in 0..species.size { header.push("as {stand_letter(stand)}") }
-
-  var rows: List<List<Text>> = [header]
+  headings = List.filled_by(species.size, stand => "as {stand_letter(stand)}")
+  var rows: List<List<Text>> = [["#", "on", "cm", "stain", close_columns("joint", headings)]]
   for id in mounted.bones_of(part) {
     bone = mounted.crate[id]
     on = mounted.stand_of(id).map(stand => "{stand_letter(stand)}") else "-"
-    facts: List<Text> = ["{id + 1}", on, "{bone.length}", bone.stain.name, bone.shape.name]
-    rows.push(facts + species.map(each => trial(each, id, bone)))
+    facts: List<Text> = ["{id + 1}", on, "{bone.length}", bone.stain.name]
+    rows.push(facts + [close_columns(bone.shape.name, species.map(each => trial(each, id, bone)))])
   }
 
   paragraph(
     "The body size that each {part.name} implies, in cm. A ? allows any size, and \"no\" goes against the notes."
   ) + wording.columns(rows, [:right, :left, :right])
+}
+
+// Just one space follows the widest cells, such as "saddle" and "900-1092", so that six species fit
+// in 80 columns.
+fn close_columns(joint: Str, trials: [Text]) -> Text {
+  "{joint.pad_end(6)} {trials.map(each => each.pad_end(8)).join(" ")}"
 }
 
 fn trial(species: Species, id: BoneId, bone: Bone) -> Text {

@@ -28,7 +28,7 @@ test "a comparison tries each bone on each species" {
   ]
 
   expect comparison(sample.species, sample.museum, :tail).last_items(2)
-    == ["15  A    50  ochre  hinge  ?     ?", "16  B   100  ochre  peg    no    ?"]
+    == ["15  A    50  ochre  hinge  ?        ?", "16  B   100  ochre  peg    no       ?"]
 }
 
 // Out of many digs, the longest bones are tried on the species with the least share for them.
