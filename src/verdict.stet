@@ -26,6 +26,13 @@ pub spec fn suits(species: Species, bone: Bone, size: Int) -> Bool {
   }
 }
 
+// It has the bone's real length, and the proportion that the notes give for that part.
+spec fn is_quoted_truly(measurement: Measurement, species: Species, crate: [Bone]) -> Bool {
+  crate.get(measurement.bone) is some(bone)
+    and measurement.length == bone.length
+    and species.shares.get(bone.part) == measurement.share
+}
+
 pub fn judge(species: Species, crate: [Bone], skeleton: [BoneId]) -> Verdict {
   require every id in skeleton { id < crate.size }
 
@@ -41,6 +48,22 @@ pub fn judge(species: Species, crate: [Bone], skeleton: [BoneId]) -> Verdict {
     skeleton.has(small.bone) and skeleton.has(large.bone) and every size: Int {
       not (suits(species, crate[small.bone], size) and suits(species, crate[large.bone], size))
     }
+  }
+
+  // A clash of sizes never goes unexplained, whatever else is wrong with the skeleton.
+  claim if result.sizing is not :clash(_, _) {
+    any size: Int {
+      every id in skeleton { suits(species, crate[id], size) }
+    }
+  }
+
+  // The figures that explain it are those bones' own, and the first implies the smaller animal.
+  claim if result.sizing is :clash(small, large) {
+    is_quoted_truly(small, species, crate)
+      and is_quoted_truly(large, species, crate)
+      and every a: Int, b: Int {
+        if suits(species, crate[small.bone], a) and suits(species, crate[large.bone], b) { a < b }
+      }
   }
 
   // The sizes that are given for a skeleton are just those that suit all of its bones.
