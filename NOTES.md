@@ -32,4 +32,6 @@
 - A hint gives a bone's true owner, even where the evidence would allow another. Skulls come last.
 - The count of moves leaves out those that were refused or taken back.
 - Every line fits in 80 columns.
-- Nothing is saved. Winning, quitting and the end of input all exit with 0.
+- Nothing is saved. Winning, quitting and the end of input all exit with 0. A wrong option or a
+  failed read exits with 2, and a closed pipe with 141. If output is lost, as on a full disk, the game
+  goes on, and exits with 101 when it ends.

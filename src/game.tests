@@ -254,3 +254,31 @@ test "a table with sizes over 1000 cm fits in 80 columns" {
   expect table.any(line => line.contains("900-1092"))
   for line in table { expect line.char_count() <= 80 }
 }
+
+test "following the hints wins, whatever was played before" (seed: u32, count: BeastCount) {
+  var game = Game(puzzle.generate(seed, count)), rng = random.new(seed)
+  for _ in 0..8 {
+    if not game.is_over { _ = game.respond(random_move(edit rng, count)) }
+  }
+
+  // No bone needs a second hint.
+  for _ in 0..8 * count {
+    if game.is_over { break }
+    hint = game.say("hint")
+    (number, letter) = (first_number(hint), hint.trim_suffix(").").last_bytes(1))
+    answer = game.say("attach {number} to {letter}")
+    if answer.contains("swap the two") { _ = game.respond("swap {number} {first_number(answer)}") }
+  }
+
+  expect game.is_over
+}
+
+fn first_number(text: Str) -> Int { text.words().filter_map(word => word.to_int())[0] }
+
+test "help gives the rules and every command" {
+  var game = Game(swapped_heads())
+  lines = game.respond("help")
+  expect lines[0].starts_with("A skeleton passes when")
+  expect lines.filter(line => line.starts_with("  ")).map(line => screen.words(line)[0]).join(" ")
+    == "swap detach attach undo look measure notes hint help quit"
+}

@@ -80,3 +80,32 @@ test "spines begin on the wrong stands only with five beasts or more" {
       .any(puzzle => has_a_misplaced_spine(puzzle))
     == (count >= 5)
 }
+
+fn added_notes(opening: Species, noted: Species) -> List<Note> {
+  var added = noted.remarks.map(remark => Note.remark(remark))
+  for part, share in noted.shares {
+    if not opening.shares.has(part) { added.push(:proportion(part, share)) }
+  }
+
+  added
+}
+
+test "notes stop being added as soon as the skulls are settled" (seed: u32) {
+  var rng = random.new(seed)
+  found = dig.excavate(edit rng, 3)
+  var same_rng = copy rng
+  opening = found.beasts.map(beast => opening_notes(edit same_rng, beast))
+  species = write_notes(edit rng, found) else return
+
+  var added = List<(Int, Note)>()
+  for stand, noted in species {
+    for note in added_notes(opening[stand], noted) { added.push((stand, note)) }
+  }
+
+  // Without whichever note came last, there's still a rival.
+  expect added.is_empty() or added.any(last => {
+    var earlier = copy opening
+    for (stand, note) in added.filter(other => other != last) { earlier[stand].add(note) }
+    rivals.find_rival(found.crate, earlier, found.owners) is not none
+  })
+}

@@ -38,6 +38,15 @@ grep -q "That isn't a command" out
 grep -q 'Name a bone by its number, from 1 to 48' out
 grep -q 'The museum opens as it is' out
 
+# A failed read, a full disk and a closed pipe each have their own exit code.
+code=0; "$PROGRAM" < . > out 2> error || code=$?
+[ "$code" = 2 ]
+grep -q 'standard input' error
+code=0; "$PROGRAM" < /dev/null > /dev/full 2> error || code=$?
+[ "$code" = 101 ]
+yes look | { timeout 20 "$PROGRAM" || echo $? > code; } | head -n 1 > out
+[ "$(cat code)" = 141 ]
+
 # The largest puzzles are made promptly, and fit in 80 columns. Some of these once took minutes.
 for seed in $(seq 580 620); do
   printf 'help\nmeasure spine\ndetach 1\ndetach 7\n' | timeout 20 "$PROGRAM" --beasts 6 --seed "$seed" > out
