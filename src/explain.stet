@@ -9,13 +9,8 @@ import ./wording { bone_name, capitalized, paragraph, range_text }
 pub fn verdict(puzzle: Puzzle, stand: Stand) -> List<Text> {
   (found, crate) = (puzzle.verdict(stand), puzzle.museum.crate)
   if found.passes() {
-    size = if found.sizing is :agreed(range) {
-      ", at a body size of {range_text(range)} cm"
-    } else {
-      ""
-    }
-
-    return paragraph("Passes{size}.", "  ✓ ")
+    :agreed(range) = found.sizing else panic("the notes give every spine's proportion")
+    return paragraph("Passes, at a body size of {range_text(range)} cm.", "  ✓ ")
   }
 
   var faults = List<Text>()

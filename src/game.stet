@@ -287,7 +287,7 @@ fn refusal_text(crate: [Bone], refusal: Refusal) -> Text {
 
 fn misfit_text(crate: [Bone], id: BoneId, place: Place) -> Text {
   (bone, name) = (crate[id], bone_name(crate, id))
-  :socket(holder) = place else return "{name} can't rest on a stand."
+  :socket(holder) = place else panic("only a spine is offered to a stand, and any spine fits")
   socket = crate[holder].sockets.first_where(each => each.part == bone.part)
     else return "{bone_name(crate, holder)} has no socket for {name}."
   "{name} has a {bone.shape.name} joint, and won't fit the {socket.shape.name} socket of "

@@ -49,7 +49,7 @@ pub fn reconcile(measurements: [Measurement]) -> Sizing {
   }
 
   small = measurements.min_by(each => each.sizes().largest) else return :unmeasured
-  large = measurements.max_by(each => each.sizes().smallest) else return :unmeasured
+  large = measurements.max_by(each => each.sizes().smallest) else panic("it isn't empty")
   range = SizeRange { smallest: large.sizes().smallest, largest: small.sizes().largest }
   if range.smallest <= range.largest { :agreed(range) } else { :clash(small, large) }
 }
