@@ -62,6 +62,8 @@ Verdicts:
 - Every bone that's blamed is in that skeleton. No size suits two that are blamed for their sizes. Two
   that are blamed for their stains are its highest and lowest, in layers that don't touch. One that's
   blamed for a note does go against it. The parts that are called missing are just those that are.
+- Whenever no one size suits a skeleton's bones, even with parts missing, two of them are blamed. They
+  come with their own lengths and proportions, and the first implies the smaller animal.
 - The ending comes exactly when every skeleton passes and no bone is left over. Nobody reaches it with
   a wrong head. No line ends the game in any other way but `quit`.
 
@@ -70,15 +72,19 @@ That a puzzle begins with a wrong head, and so isn't already won, is checked eac
 The proofs begin once a line has been read as a command, and stop before anything is put into words.
 They're about puzzles and answers that do get made, and don't rule out a crash or a long wait while a
 puzzle is made or printed. The claims state the rules for joints, notes and sizes in their own terms,
-apart from the code. They take the order of the layers from its table.
+apart from the code. They take the order of the layers from its table, and by a size they mean a whole
+number of centimeters.
 
 ## What's only tested
-- That a puzzle is made for every seed, and promptly.
+- That a puzzle does get made, and promptly. Only a sample of the seeds is tried.
 - Which command a line is read as, and that main passes on each line and prints each answer.
 - All that's printed. The tests read generated puzzles of every size back from the screen, and check
   that each note, joint, length and stain is there. From those alone they work out each implied size,
   verdict and `measure` table again, find that each skull has one owner, and win the game.
-- Hints, and the reasons that are given for a refusal.
-- Which notes a puzzle begins with, that a later one rules out a real rival, where the spines begin,
-  that the first screen blames a wrong head for its size, and that the two bones blamed for their
-  sizes are the furthest apart.
+- Hints, and that following them wins. The reasons that are given for a refusal.
+- The exit codes, and the width of the lines.
+- Which notes a puzzle begins with, that a later one rules out a real rival, and that they stop once
+  the skulls are settled.
+- Where the spines begin, that the first screen blames a wrong head for its size, and that the two
+  bones blamed for their sizes are the furthest apart.
+- That distant stains and broken notes are still named when a skeleton has some other fault.
