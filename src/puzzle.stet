@@ -203,6 +203,9 @@ pub fn Puzzle.verdict(self, stand: Stand) -> Verdict {
   require stand < @species.size
   claim result.passes() == is_sound(@species[stand], @museum, stand)
 
+  // What's proved of the bones and parts that `judge` blames holds here too.
+  claim result == verdict.judge(@species[stand], @museum.crate, @museum.skeleton(stand))
+
   verdict.judge(@species[stand], @museum.crate, @museum.skeleton(stand))
 }
 
