@@ -206,7 +206,15 @@ pub fn Puzzle.verdict(self, stand: Stand) -> Verdict {
   // What's proved of the bones and parts that `judge` blames holds here too.
   claim result == verdict.judge(@species[stand], @museum.crate, @museum.skeleton(stand))
 
-  verdict.judge(@species[stand], @museum.crate, @museum.skeleton(stand))
+  skeleton = @museum.skeleton(stand)
+
+  // `judge` speaks of the listed bones, and `is_sound` of those on the stand. Without this step,
+  // the proof can take a minute.
+  prove every part: Part {
+    is_mounted(@museum, stand, part) == any id in skeleton { @museum.crate[id].part == part }
+  }
+
+  verdict.judge(@species[stand], @museum.crate, skeleton)
 }
 
 pub fn Puzzle.is_solved(self) -> Bool {
