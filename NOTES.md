@@ -1,15 +1,7 @@
 # Notes
 
 ## Open questions about the spec
-- **Can a body size have a fraction?** Here it's whole centimeters, and the field notes say so. Two
-  bones that agree only at 466⅔ cm clash, and in 1% to 3% of puzzles a skull is settled by so fine
-  a margin. Exact sizes would need fractions on the screen, and would change those seeds' puzzles.
-- **Must every bone go back to its true owner?** The spec promises one owner only for skulls. So any
-  arrangement that agrees with all the evidence wins, even if two tails could have been exchanged.
-- **What does a stain tell?** The spec doesn't say. Here a carcass lies in one layer, or across two
-  that touch, so stains that are further apart fail a skeleton.
-- **What is a skull's "owner"?** Here it's the species that's named on a stand. Spines can be moved
-  like any other bone.
+None.
 
 ## Rules that must always hold
 1. No move loses a bone or copies one, and I can't win with a bone left over.
@@ -21,15 +13,41 @@
 7. A move that fits is accepted, and a line that's refused changes nothing.
 8. I win as soon as every skeleton passes, and never before.
 9. All the evidence that settles the skulls is on the screen.
+10. I'm told that a pair (a bone and a skeleton) is ruled out exactly when no winning arrangement has
+    it.
+11. Every reason is true, and asking why about the pairs that it rests on never leads in a circle.
+12. No strike or request for help moves a bone, counts as a move, or stops a move or a win.
 
 ## Other rules that a player would notice
+- Body sizes are whole centimeters, so two bones that agree only at 466⅔ cm clash.
+- Any arrangement that fits the evidence wins, even if two tails aren't on their true owners.
+- A carcass lies in one layer, or across two that touch.
+- A skull's owner is the species that's named on a stand. Spines can be moved like any other bone.
 - The notes begin with the proportions of each species' spine and three other parts. Any further
   note, whether a proportion, a joint or a layer, was added to rule out a rival owner for a skull.
 - On the first screen, at least one wrong head is one of the two bones blamed for their sizes.
 - With three or four beasts the spines begin on the right stands. With more, they may not.
 - If several bones clash in size or in stain, only the two that are furthest apart are named.
 - `attach` also takes a limb straight from another skeleton, and `swap` takes one from the bench.
-- A hint gives a bone's true owner, even where the evidence would allow another. Skulls come last.
+- The sheet begins with no pair struck. `strike` and `unstrike` print that part's row without comment,
+  right or wrong, and are refused if they would change nothing.
+- Pairs are ruled out in rounds, which neither moves nor strikes affect. Each round finds all that it
+  can from the evidence and earlier rounds alone. A pair's reason is the first that holds in its round:
+  1. The bone goes against a field note.
+  2. It has no partner of some other part, the first such in the notes' order. Each bone of that part
+     is accounted for by the first that applies: size, stain, joint, or already ruled out there.
+  3. Another skeleton needs it, having no other bone of that part left.
+  4. Another bone of that part has nowhere else to go.
+- When a round finds nothing and ruled-out pairs remain, it takes only the lowest, by number and then
+  letter. Its reason is trial.
+- `hint` unstrikes the lowest struck pair that isn't ruled out. Failing that, it strikes and explains
+  an unstruck pair from the earliest round that has any, preferring a bone that's now mounted on that
+  skeleton, and then the lowest. Failing that, it says that nothing more can be ruled out, and shows
+  the photograph. Where `hint` would strike one pair, `hint all` strikes the rest of that round.
+- The photograph gives a misplaced bone's true owner, even where the evidence would allow another.
+  Skulls come last.
+- The ending counts each accepted `why`, `hint`, `hint all` and `peek`, unless there were none. `undo`
+  changes neither that count nor the sheet.
 - The count of moves leaves out those that were refused or taken back.
 - Every line fits in 80 columns.
 - Nothing is saved. Winning, quitting and the end of input all exit with 0. A wrong option or a
