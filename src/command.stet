@@ -9,7 +9,16 @@ pub type Target = stand(Stand) | bone(BoneId)
 
 pub type Move = swap(BoneId, BoneId, Reach) | detach(BoneId, Reach) | attach(BoneId, Target)
 
-pub type Command = move(Move) | look(Stand?) | measure(Part) | notes | undo | hint | help | quit
+pub type Command =
+  | move(Move)
+  | look(Stand?)
+  | measure(Part)
+  | notes
+  | undo
+  | hint
+  | peek
+  | help
+  | quit
 
 pub type Mistake = unknown_command | usage(Verb) | no_such_bone | no_such_stand | no_such_part
 
@@ -22,6 +31,7 @@ pub table Verb | usage: Str         | purpose: Str {
   measure      | "measure skull|7"  | "see the size each skull implies on each species"
   notes        | "notes"            | "read the field notes"
   hint         | "hint"             | "learn the owner of one misplaced bone"
+  peek         | "peek"             | "learn the owner of one misplaced bone"
   help         | "help"             | "show the rules and these commands"
   quit         | "quit"             | "give up"
 }
@@ -55,6 +65,7 @@ pub fn parse(line: Str, museum: Museum) -> Command? {
     (:notes, []) => :notes
     (:undo, []) => :undo
     (:hint, []) => :hint
+    (:peek, []) => :peek
     (:help, []) => :help
     (:quit, []) => :quit
     else => fail Mistake.usage(verb)

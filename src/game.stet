@@ -110,7 +110,7 @@ pub fn Game.respond(edit self, line: Str) -> List<Text> {
     :measure(part) => notebook.comparison(@puzzle.species, @puzzle.museum, part)
     :notes => notebook.page(@puzzle.species)
     :undo => @undo()
-    :hint => paragraph(@hint())
+    :hint | :peek => paragraph(@photograph())
     :help => help()
     :quit => {
       @is_over = true
@@ -210,7 +210,7 @@ fn Game.undo(edit self) -> List<Text> {
 }
 
 // The skulls are the point of the puzzle, so they're given away last.
-fn Game.hint(self) -> Text {
+fn Game.photograph(self) -> Text {
   mounted = @puzzle.museum
   parts = Part.all.sorted_by(part => part == :skull)
   id = parts

@@ -75,11 +75,11 @@ test "undo takes back moves, and not refusals" {
   expect game.say("undo") == "There's no move to take back."
 }
 
-test "a hint names a skull only when the other bones are right" {
+test "a photograph names a skull only when the other bones are right" {
   var game = Game(swapped_heads())
-  expect game.say("hint") == "An old photograph of the dig shows domed skull 5 in the Aldrodon (A)."
+  expect game.say("peek") == "An old photograph of the dig shows domed skull 5 in the Aldrodon (A)."
   _ = game.respond("detach 16")
-  expect game.say("hint") == "An old photograph of the dig shows tail 16 in the Brumopus (B)."
+  expect game.say("peek") == "An old photograph of the dig shows tail 16 in the Brumopus (B)."
 }
 
 type Number = Int where 1 <= it <= 24
@@ -220,7 +220,7 @@ test "a move prints the skeletons that it changed, as look does" (seed: u32, cou
   }
 }
 
-test "a hint gives the true owner of a misplaced bone, and a skull's only last" (
+test "a photograph gives the true owner of a misplaced bone, and a skull's only last" (
   seed: u32,
   count: BeastCount,
 ) {
@@ -230,12 +230,12 @@ test "a hint gives the true owner of a misplaced bone, and a skull's only last" 
     misplaced =
       List.filled_by(owners.size, id => Size(id)).filter(id => hall.stand_of(id) != owners[id])
     others = misplaced.filter(id => hall.crate[id].part != :skull)
-    fair_hints = (if others.is_empty() { misplaced } else { others }).map(id => {
+    fair_answers = (if others.is_empty() { misplaced } else { others }).map(id => {
       owner = "{game.puzzle.species[owners[id]].name} ({stand_letter(owners[id])})"
       "An old photograph of the dig shows {bone_name(hall.crate, id)} in the {owner}."
     })
 
-    expect fair_hints.has(game.say("hint"))
+    expect fair_answers.has(game.say("peek"))
     _ = game.respond(random_move(edit rng, count))
     if game.is_over { break }
   }
@@ -255,17 +255,17 @@ test "a table with sizes over 1000 cm fits in 80 columns" {
   for line in table { expect line.char_count() <= 80 }
 }
 
-test "following the hints wins, whatever was played before" (seed: u32, count: BeastCount) {
+test "following the photographs wins, whatever was played before" (seed: u32, count: BeastCount) {
   var game = Game(puzzle.generate(seed, count)), rng = random.new(seed)
   for _ in 0..8 {
     if not game.is_over { _ = game.respond(random_move(edit rng, count)) }
   }
 
-  // No bone needs a second hint.
+  // No bone needs a second photograph.
   for _ in 0..8 * count {
     if game.is_over { break }
-    hint = game.say("hint")
-    (number, letter) = (first_number(hint), hint.trim_suffix(").").last_bytes(1))
+    shown = game.say("peek")
+    (number, letter) = (first_number(shown), shown.trim_suffix(").").last_bytes(1))
     answer = game.say("attach {number} to {letter}")
     if answer.contains("swap the two") { _ = game.respond("swap {number} {first_number(answer)}") }
   }
@@ -280,5 +280,5 @@ test "help gives the rules and every command" {
   lines = game.respond("help")
   expect lines[0].starts_with("A skeleton passes when")
   expect lines.filter(line => line.starts_with("  ")).map(line => screen.words(line)[0]).join(" ")
-    == "swap detach attach undo look measure notes hint help quit"
+    == "swap detach attach undo look measure notes hint peek help quit"
 }

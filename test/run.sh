@@ -8,17 +8,17 @@ mkfifo typed shown
 timeout 60 "$PROGRAM" --beasts 6 --seed 4294967295 < typed > shown &
 exec 3> typed 4< shown
 for bone in $(seq 48); do echo "detach $bone alone" >&3; done
-echo hint >&3
-hint=
+echo peek >&3
+peek=
 while read -r line <&4; do
   echo "$line" >> transcript
-  case "$line" in "An old photograph"*) hint=$line ;; *) [ -z "$hint" ] || hint="$hint $line" ;; esac
-  case "$hint" in
+  case "$line" in "An old photograph"*) peek=$line ;; *) [ -z "$peek" ] || peek="$peek $line" ;; esac
+  case "$peek" in
     *").")
-      echo "$hint" | sed 's/.* \([0-9]*\) in the .*(\(.\))\./attach \1 to \2/' >&3
-      hint=
-      hints=$((${hints:-0} + 1))
-      [ "$hints" = 48 ] || echo hint >&3
+      echo "$peek" | sed 's/.* \([0-9]*\) in the .*(\(.\))\./attach \1 to \2/' >&3
+      peek=
+      peeks=$((${peeks:-0} + 1))
+      [ "$peeks" = 48 ] || echo peek >&3
       ;;
   esac
 done
