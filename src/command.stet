@@ -1,6 +1,7 @@
 // Reads a line that the player typed.
 import ./anatomy { BoneId, Part }
 import ./museum { Museum, Stand }
+import ./pairs { Pair }
 
 // Whether a move takes along what hangs from the bone.
 pub type Reach = limb | alone
@@ -15,6 +16,9 @@ pub type Command =
   | measure(Part)
   | notes
   | undo
+  | sheet
+  | strike(Pair)
+  | unstrike(Pair)
   | hint
   | peek
   | help
@@ -30,6 +34,9 @@ pub table Verb | usage: Str         | purpose: Str {
   look         | "look [A]"         | "show every skeleton, or one"
   measure      | "measure skull|7"  | "see the size each skull implies on each species"
   notes        | "notes"            | "read the field notes"
+  sheet        | "sheet"            | "show your sheet of bones and skeletons"
+  strike       | "strike 9 C"       | "cross bone 9 off skeleton C on your sheet"
+  unstrike     | "unstrike 9 C"     | "restore a pair that's struck on your sheet"
   hint         | "hint"             | "learn the owner of one misplaced bone"
   peek         | "peek"             | "learn the owner of one misplaced bone"
   help         | "help"             | "show the rules and these commands"
@@ -64,6 +71,9 @@ pub fn parse(line: Str, museum: Museum) -> Command? {
     (:measure, [what]) => :measure(part(what, museum))
     (:notes, []) => :notes
     (:undo, []) => :undo
+    (:sheet, []) => :sheet
+    (:strike, [id, letter]) => :strike(pair(id, letter, museum))
+    (:unstrike, [id, letter]) => :unstrike(pair(id, letter, museum))
     (:hint, []) => :hint
     (:peek, []) => :peek
     (:help, []) => :help
@@ -83,6 +93,10 @@ fn stand(word: Str, museum: Museum) -> Stand {
   position = Int(letter) - 'a'
   if not 0 <= position < museum.stand_count { fail Mistake.no_such_stand }
   position
+}
+
+fn pair(number: Str, letter: Str, museum: Museum) -> Pair {
+  Pair { bone: bone(number, museum), stand: stand(letter, museum) }
 }
 
 fn target(word: Str, museum: Museum) -> Target {

@@ -46,6 +46,8 @@ test "every bone's number and every stand's letter names its own" {
 
     for at, letter in ["A", "B", "C", "D", "E", "F"] {
       expect parse("attach {a + 1} to {letter}", hall) == :move(:attach(a, :stand(at)))
+      expect parse("strike {a + 1} {letter}", hall) == :strike(Pair { bone: a, stand: at })
+      expect parse("unstrike {a + 1} {letter}", hall) == :unstrike(Pair { bone: a, stand: at })
     }
   }
 }

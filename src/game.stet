@@ -8,13 +8,16 @@ import ./museum { Museum, Place, Refusal, Stand }
 import ./notebook
 import ./notes { Species }
 import ./outline
+import ./pairs { Pair }
 import ./puzzle { Puzzle, is_fair, is_restored, wears_wrongly }
 import ./rivals { has_part, is_restoration }
-import ./wording { bone_name, capitalized, paragraph, stand_letter }
+import ./sheet
+import ./wording { bone_name, capitalized, pair_name, paragraph, stand_letter }
 
 pub type Game {
   puzzle: Puzzle,
   history: List<Museum> = [],  // The hall before each move that hasn't been taken back.
+  struck: Set<Pair> = Set(),   // The pairs that are struck on the sheet, rightly or wrongly.
   pub readonly is_over: Bool = false,
 }
   // Whatever has been played or taken back, the puzzle is still fair.
@@ -55,6 +58,13 @@ spec fn has_undone(before: Game, after: Game) -> Bool {
   }
 }
 
+// This pair is struck or restored, and nothing else changes.
+spec fn has_marked(before: Game, pair: Pair, is_struck: Bool, after: Game) -> Bool {
+  identical(after, Game { ..before, struck: after.struck }) and every each: Pair {
+    after.struck.has(each) == if each == pair { is_struck } else { before.struck.has(each) }
+  }
+}
+
 // The bone that would hold this one isn't on the stand.
 data NoHolder { bone: BoneId, stand: Stand }
 
@@ -89,6 +99,8 @@ pub fn Game.respond(edit self, line: Str) -> List<Text> {
     match typed {
       some(:move(move)) => has_played(old self, move, self)
       some(:undo) => has_undone(old self, self)
+      some(:strike(pair)) => has_marked(old self, pair, true, self)
+      some(:unstrike(pair)) => has_marked(old self, pair, false, self)
       some(:quit) => identical(self, Game { ..old self, is_over: true })
       else => identical(self, old self)
     }
@@ -110,6 +122,9 @@ pub fn Game.respond(edit self, line: Str) -> List<Text> {
     :measure(part) => notebook.comparison(@puzzle.species, @puzzle.museum, part)
     :notes => notebook.page(@puzzle.species)
     :undo => @undo()
+    :sheet => sheet.page(@struck, @puzzle.museum)
+    :strike(pair) => @strike(pair)
+    :unstrike(pair) => @unstrike(pair)
     :hint | :peek => paragraph(@photograph())
     :help => help()
     :quit => {
@@ -207,6 +222,20 @@ fn Game.undo(edit self) -> List<Text> {
   earlier = @history.pop() else return ["There's no move to take back."]
   undone = replace(edit @puzzle.museum, earlier)
   @show_changes(undone)
+}
+
+fn Game.strike(edit self, pair: Pair) -> List<Text> {
+  if not @struck.add(pair) { return ["{pair_name(pair)} is already struck."] }
+  [@sheet_row(pair.bone)]
+}
+
+fn Game.unstrike(edit self, pair: Pair) -> List<Text> {
+  if not @struck.swap_remove(pair) { return ["{pair_name(pair)} isn't struck."] }
+  [@sheet_row(pair.bone)]
+}
+
+fn Game.sheet_row(self, id: BoneId) -> Text {
+  sheet.row(@struck, @puzzle.museum, @puzzle.museum.crate[id].part)
 }
 
 // The skulls are the point of the puzzle, so they're given away last.

@@ -92,6 +92,7 @@ fn typed(step: (Verb, Number, Number, Bool)) -> Text {
     :detach => "detach {a} {if is_other_form { "alone" } else { "" }}"
     :attach if is_other_form => "attach {a} to {b}"
     :attach => "attach {a} to {stand_letter(b % 3)}"
+    :strike | :unstrike => "{verb.name} {a} {stand_letter(b % 3)}"
     else => verb.name
   }
 }
@@ -280,5 +281,29 @@ test "help gives the rules and every command" {
   lines = game.respond("help")
   expect lines[0].starts_with("A skeleton passes when")
   expect lines.filter(line => line.starts_with("  ")).map(line => screen.words(line)[0]).join(" ")
-    == "swap detach attach undo look measure notes hint peek help quit"
+    == "swap detach attach undo look measure notes sheet strike unstrike hint peek help quit"
+}
+
+fn seeded(seed: u32, count: BeastCount = 3) -> Game { Game(puzzle.generate(seed, count)) }
+
+test "a pair is struck and restored without comment, even if it's right" {
+  var game = seeded(5)
+  expect not game.respond("sheet").last_items(8).any(row => row.contains("."))
+  expect game.respond("strike 9 A") == ["skull   7 ABC   8 ABC   9 .BC"]
+  expect game.respond("sheet").has("skull   7 ABC   8 ABC   9 .BC")
+  expect game.respond("unstrike 9 a") == ["skull   7 ABC   8 ABC   9 ABC"]
+  expect game == seeded(5)
+}
+
+test "a strike that's mistyped, or would change nothing, is refused" {
+  var game = seeded(5)
+  _ = game.respond("strike 9 A")
+  before = copy game
+  expect game.say("strike 9 A") == "9 A is already struck."
+  expect game.say("unstrike 9 B") == "9 B isn't struck."
+  expect game.say("strike 25 A") == "Name a bone by its number, from 1 to 24."
+  expect game.say("strike 9 D") == "Name a skeleton by its letter, from A to C."
+  expect game.say("unstrike 9").starts_with("Type \"unstrike 9 C\" to ")
+  expect game.say("sheet A").starts_with("Type \"sheet\" to ")
+  expect game == before
 }

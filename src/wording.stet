@@ -3,6 +3,7 @@ import unicode
 import unicode/wrapping
 import ./anatomy { Bone, BoneId }
 import ./museum { Stand }
+import ./pairs { Pair }
 import ./sizes { Share, SizeRange }
 
 const page_width = 78
@@ -14,6 +15,9 @@ pub fn bone_name(crate: [Bone], id: BoneId) -> Text {
   bone = crate[id]
   "{bone.look} {bone.part.name} {id + 1}".trim()
 }
+
+// Returns a name such as "9 C", as the player would type it.
+pub fn pair_name(pair: Pair) -> Text { "{pair.bone + 1} {stand_letter(pair.stand)}" }
 
 pub fn share_text(share: Share) -> Text { "{share.low}-{share.high}" }
 

@@ -1,0 +1,8 @@
+// A bone and a skeleton, which is what the sheet strikes and what a reason is about.
+import ./anatomy { BoneId }
+import ./museum { Stand }
+
+pub data Pair { bone: BoneId, stand: Stand }
+
+// The lowest pair has the lowest number, and then the lowest letter.
+pub Pair is Ordered
