@@ -41,6 +41,20 @@ pub data Bone {
 
 pub fn Part.children(self) -> List<Part> { Part.all.filter(part => part.parent == self) }
 
+pub fn bones_of(crate: [Bone], part: Part) -> List<BoneId> {
+  claim every id in result { id < crate.size and crate[id].part == part }
+  claim every id, bone in crate {
+    if bone.part == part { result.has(id) }
+  }
+
+  var ids = List<BoneId>()
+  for id, bone in crate {
+    if bone.part == part { ids.push(id) }
+  }
+
+  ids
+}
+
 // The body plan as claims state it. It's apart from the table, so that a slip in either is caught.
 pub spec fn hangs_from(part: Part, holder: Part) -> Bool {
   match holder {

@@ -109,12 +109,7 @@ pub fn Museum.bones_of(self, part: Part) -> List<BoneId> {
     if bone.part == part { result.has(id) }
   }
 
-  var ids = List<BoneId>()
-  for id, bone in @crate {
-    if bone.part == part { ids.push(id) }
-  }
-
-  ids
+  anatomy.bones_of(@crate, part)
 }
 
 // A spine goes on the stand itself, and any other part on the bone there that it hangs from.
