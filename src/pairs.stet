@@ -6,3 +6,12 @@ pub data Pair { bone: BoneId, stand: Stand }
 
 // The lowest pair has the lowest number, and then the lowest letter.
 pub Pair is Ordered
+
+pub fn all(bone_count: Size, stand_count: Size) -> List<Pair> {
+  var pairs = List<Pair>()
+  for bone in 0..bone_count {
+    for stand in 0..stand_count { pairs.push(Pair { bone, stand }) }
+  }
+
+  pairs
+}

@@ -1,10 +1,11 @@
-// Searches for a way to mount the crate that agrees with the evidence, but gives a skull to some
-// other beast than its own.
+// Searches for a way to mount the crate that agrees with the evidence: one that gives a skull to
+// some other beast than its own, or one that has a given pair.
 part rivals_proof
 
 import ./anatomy { Bone, BoneId, Part, hangs_from, joins }
 import ./museum { Stand }
 import ./notes { Species, permits }
+import ./pairs { Pair }
 import ./sizes { SizeRange }
 import ./verdict
 
@@ -81,6 +82,27 @@ pub fn find_rival(crate: [Bone], species: [Species], owners: [Stand]) -> List<Pl
   }
 
   none
+}
+
+// Returns each bone's stand in a restoration that has this pair, if there is one. Leaving out the
+// pairs that are known to be ruled out only makes the search quicker.
+pub fn find_restoration(
+  crate: [Bone],
+  species: [Species],
+  ruled_out: Set<Pair>,
+  pair: Pair,
+) -> List<Stand>? {
+  options = allowed_placements(crate, species).filter(option => {
+    (option.bone != pair.bone or option.stand == pair.stand)
+      and not ruled_out.has(Pair { bone: option.bone, stand: option.stand })
+  })
+
+  needs = all_needs(crate.size, species.size)
+  var dead_ends = List.filled(needs.size, 0)
+  found = try search(crate, options, needs, edit dead_ends)
+  List.filled_by(crate.size, id => {
+    found.first_where(each => each.bone == id)?.stand else panic("every bone needs an owner")
+  })
 }
 
 fn allowed_placements(crate: [Bone], species: [Species]) -> List<Placement> {
