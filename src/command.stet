@@ -19,6 +19,7 @@ pub type Command =
   | sheet
   | strike(Pair)
   | unstrike(Pair)
+  | why(Pair)
   | hint
   | peek
   | help
@@ -37,6 +38,7 @@ pub table Verb | usage: Str         | purpose: Str {
   sheet        | "sheet"            | "show your sheet of bones and skeletons"
   strike       | "strike 9 C"       | "cross bone 9 off skeleton C on your sheet"
   unstrike     | "unstrike 9 C"     | "restore a pair that's struck on your sheet"
+  why          | "why 9 C"          | "ask whether bone 9 is ruled out of C, and why"
   hint         | "hint"             | "learn the owner of one misplaced bone"
   peek         | "peek"             | "learn the owner of one misplaced bone"
   help         | "help"             | "show the rules and these commands"
@@ -74,6 +76,7 @@ pub fn parse(line: Str, museum: Museum) -> Command? {
     (:sheet, []) => :sheet
     (:strike, [id, letter]) => :strike(pair(id, letter, museum))
     (:unstrike, [id, letter]) => :unstrike(pair(id, letter, museum))
+    (:why, [id, letter]) => :why(pair(id, letter, museum))
     (:hint, []) => :hint
     (:peek, []) => :peek
     (:help, []) => :help

@@ -48,6 +48,7 @@ test "every bone's number and every stand's letter names its own" {
       expect parse("attach {a + 1} to {letter}", hall) == :move(:attach(a, :stand(at)))
       expect parse("strike {a + 1} {letter}", hall) == :strike(Pair { bone: a, stand: at })
       expect parse("unstrike {a + 1} {letter}", hall) == :unstrike(Pair { bone: a, stand: at })
+      expect parse("why {a + 1} {letter}", hall) == :why(Pair { bone: a, stand: at })
     }
   }
 }

@@ -1,10 +1,13 @@
-// Puts a skeleton's verdict into words.
+// Puts a skeleton's verdict, or the reason that a pair is ruled out, into words.
 import ./anatomy { Bone, BoneId }
 import ./museum { Stand }
 import ./notebook
+import ./notes { Species }
+import ./pairs { Pair }
 import ./puzzle { Puzzle }
+import ./reasons { Obstacle, Reason }
 import ./sizes { Measurement }
-import ./wording { bone_name, capitalized, paragraph, range_text }
+import ./wording { bone_name, capitalized, paragraph, range_text, stand_letter }
 
 pub fn verdict(puzzle: Puzzle, stand: Stand) -> List<Text> {
   (found, crate) = (puzzle.verdict(stand), puzzle.museum.crate)
@@ -43,10 +46,60 @@ fn reasoning(crate: [Bone], measurement: Measurement) -> Text {
   "{measurement.length} cm {part}, as {share}% of the body, makes that"
 }
 
-fn stain_clash(crate: [Bone], upper: BoneId, lower: BoneId) -> Text {
-  "{capitalized(origin(crate, upper))} and {origin(crate, lower)}, and those layers don't touch."
+fn stain_clash(crate: [Bone], first: BoneId, second: BoneId) -> Text {
+  "{capitalized(origin(crate, first))} and {origin(crate, second)}, and those layers don't touch."
 }
 
 fn origin(crate: [Bone], id: BoneId) -> Text {
   "{bone_name(crate, id)} lay in the {crate[id].stain.name} {crate[id].stain.layer}"
+}
+
+pub fn allowed(crate: [Bone], pair: Pair) -> Text {
+  "The evidence allows {bone_name(crate, pair.bone)} on {stand_letter(pair.stand)}."
+}
+
+pub fn ruled_out(crate: [Bone], species: [Species], pair: Pair, reason: Reason) -> List<Text> {
+  (name, here) = (bone_name(crate, pair.bone), stand_letter(pair.stand))
+  because: Text = match reason {
+    :against_note(remark) =>
+      "It goes against the notes. {notebook.remark(species[pair.stand].name, remark)}"
+    :no_partner(part, _) => "No {part.name} can partner it there:"
+    :needed_elsewhere(stand, lost) => {
+      bones = wording.listed(lost.map(id => bone_name(crate, id)), "and")
+      "{stand_letter(stand)} needs it, since {bones} are ruled out of {stand_letter(stand)}."
+    }
+    :crowded_out(id, lost) => {
+      stands = wording.listed(lost.map(stand => "{stand_letter(stand)}"), "and")
+      "{capitalized(bone_name(crate, id))} has nowhere to go but {here}, "
+        + "since it's ruled out of {stands}."
+    }
+    :trial => "Trial shows that with it there, every way of mounting the other bones fails."
+  }
+
+  var lines = paragraph("{capitalized(name)} is ruled out of {here}. {because}")
+  if reason is :no_partner(_, obstacles) {
+    for (id, obstacle) in obstacles {
+      lines += paragraph(obstacle_text(crate, pair, id, obstacle), "  * ")
+    }
+  }
+
+  lines
+}
+
+fn obstacle_text(crate: [Bone], pair: Pair, id: BoneId, obstacle: Obstacle) -> Text {
+  capitalized(match obstacle {
+    :size(own, other) => "{bone_name(crate, id)} implies a body of {range_text(other)} cm, "
+      + "but {bone_name(crate, pair.bone)} implies {range_text(own)} cm."
+    :stain => stain_clash(crate, id, pair.bone)
+    :joint(hanging, holder) => misfit(crate, hanging, holder)
+    :ruled_out => "{bone_name(crate, id)} is already ruled out of {stand_letter(pair.stand)}."
+  })
+}
+
+pub fn misfit(crate: [Bone], id: BoneId, holder: BoneId) -> Text {
+  (bone, name) = (crate[id], bone_name(crate, id))
+  socket = crate[holder].sockets.first_where(each => each.part == bone.part)
+    else return "{bone_name(crate, holder)} has no socket for {name}."
+  "{name} has a {bone.shape.name} joint, and won't fit the {socket.shape.name} socket of "
+    + "{bone_name(crate, holder)}."
 }

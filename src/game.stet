@@ -11,6 +11,7 @@ import ./outline
 import ./pairs { Pair }
 import ./puzzle { Puzzle, is_fair, is_restored, wears_wrongly }
 import ./rivals { has_part, is_restoration }
+import ./rounds { Rulings }
 import ./sheet
 import ./wording { bone_name, capitalized, pair_name, paragraph, stand_letter }
 
@@ -125,6 +126,7 @@ pub fn Game.respond(edit self, line: Str) -> List<Text> {
     :sheet => sheet.page(@struck, @puzzle.museum)
     :strike(pair) => @strike(pair)
     :unstrike(pair) => @unstrike(pair)
+    :why(pair) => @why(pair)
     :hint | :peek => paragraph(@photograph())
     :help => help()
     :quit => {
@@ -238,6 +240,15 @@ fn Game.sheet_row(self, id: BoneId) -> Text {
   sheet.row(@struck, @puzzle.museum, @puzzle.museum.crate[id].part)
 }
 
+// This takes a few milliseconds, so it's worked out for each request and not kept.
+fn Game.rulings(self) -> Rulings { rounds.rule_out(@puzzle.museum.crate, @puzzle.species) }
+
+fn Game.why(self, pair: Pair) -> List<Text> {
+  (crate, rulings) = (@puzzle.museum.crate, @rulings())
+  ruling = rulings.get(pair) else return paragraph(explain.allowed(crate, pair))
+  explain.ruled_out(crate, @puzzle.species, pair, ruling.reason)
+}
+
 // The skulls are the point of the puzzle, so they're given away last.
 fn Game.photograph(self) -> Text {
   mounted = @puzzle.museum
@@ -307,20 +318,12 @@ fn Game.mistake_text(self, mistake: Mistake) -> Text {
 
 fn refusal_text(crate: [Bone], refusal: Refusal) -> Text {
   capitalized(match refusal {
-    :misfit(id, place) => misfit_text(crate, id, place)
+    :misfit(id, :socket(holder)) => explain.misfit(crate, id, holder)
+    :misfit(_, _) => panic("only a spine is offered to a stand, and any spine fits")
     :occupied(id) => "{bone_name(crate, id)} is already there. Detach it first, or swap the two."
     :different_parts(a, b) => "{bone_name(crate, a)} and {bone_name(crate, b)} are different parts."
     :nothing_to_do => "that wouldn't change anything."
   })
-}
-
-fn misfit_text(crate: [Bone], id: BoneId, place: Place) -> Text {
-  (bone, name) = (crate[id], bone_name(crate, id))
-  :socket(holder) = place else panic("only a spine is offered to a stand, and any spine fits")
-  socket = crate[holder].sockets.first_where(each => each.part == bone.part)
-    else return "{bone_name(crate, holder)} has no socket for {name}."
-  "{name} has a {bone.shape.name} joint, and won't fit the {socket.shape.name} socket of "
-    + "{bone_name(crate, holder)}."
 }
 
 fn no_holder_text(crate: [Bone], missing: NoHolder) -> Text {

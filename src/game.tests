@@ -92,7 +92,7 @@ fn typed(step: (Verb, Number, Number, Bool)) -> Text {
     :detach => "detach {a} {if is_other_form { "alone" } else { "" }}"
     :attach if is_other_form => "attach {a} to {b}"
     :attach => "attach {a} to {stand_letter(b % 3)}"
-    :strike | :unstrike => "{verb.name} {a} {stand_letter(b % 3)}"
+    :strike | :unstrike | :why => "{verb.name} {a} {stand_letter(b % 3)}"
     else => verb.name
   }
 }
@@ -281,7 +281,7 @@ test "help gives the rules and every command" {
   lines = game.respond("help")
   expect lines[0].starts_with("A skeleton passes when")
   expect lines.filter(line => line.starts_with("  ")).map(line => screen.words(line)[0]).join(" ")
-    == "swap detach attach undo look measure notes sheet strike unstrike hint peek help quit"
+    == "swap detach attach undo look measure notes sheet strike unstrike why hint peek help quit"
 }
 
 fn seeded(seed: u32, count: BeastCount = 3) -> Game { Game(puzzle.generate(seed, count)) }
@@ -306,4 +306,51 @@ test "a strike that's mistyped, or would change nothing, is refused" {
   expect game.say("unstrike 9").starts_with("Type \"unstrike 9 C\" to ")
   expect game.say("sheet A").starts_with("Type \"sheet\" to ")
   expect game == before
+}
+
+// Returns the answer with one space between its words, however it was wrapped.
+fn Game.ask(edit self, line: Str) -> Text { screen.words(@say(line)).join(" ") }
+
+test "why accounts for each possible partner, whatever was moved or struck" {
+  var game = seeded(5)
+  if each(false, true) {
+    for line in ["strike 9 A", "swap 7 9"] { _ = game.respond(line) }
+    expect game.history.size == 1 and game.struck.size == 1
+  }
+
+  expect game.ask("why 9 C")
+    == "Spiny skull 9 is ruled out of C. No spine can partner it there: "
+      + "* Spine 1 implies a body of 412-478 cm, but spiny skull 9 implies 274-325 cm. "
+      + "* Spine 2 implies a body of 370-429 cm, but spiny skull 9 implies 274-325 cm. "
+      + "* Spine 3 implies a body of 375-435 cm, but spiny skull 9 implies 274-325 cm."
+  expect game.ask("why 9 B")
+    == "Spiny skull 9 is ruled out of B. No neck can partner it there: "
+      + "* Neck 4 lay in the ochre sand and spiny skull 9 lay in the black shale, "
+      + "and those layers don't touch. "
+      + "* Neck 5 is already ruled out of B. "
+      + "* Spiny skull 9 has a ball joint, and won't fit the hinge socket of neck 6."
+  expect game.ask("why 9 A") == "The evidence allows spiny skull 9 on A."
+}
+
+test "why names a skeleton's last bone, or a bone's last skeleton" {
+  var game = seeded(5)
+  expect game.ask("why 1 A")
+    == "Spine 1 is ruled out of A. C needs it, since spine 2 and spine 3 are ruled out of C."
+  expect game.ask("why 2 B")
+    == "Spine 2 is ruled out of B. Spine 3 has nowhere to go but B, since it's ruled out of A and C."
+}
+
+test "why quotes a field note" {
+  var game = seeded(250)
+  expect game.ask("why 7 A")
+    .ends_with("It goes against the notes. Every Amblaceras skull hung from a peg joint.")
+}
+
+test "a reason can rest on a trial" {
+  var game = seeded(4)
+  expect game.ask("why 2 A")
+    == "Spine 2 is ruled out of A. "
+      + "Trial shows that with it there, every way of mounting the other bones fails."
+  expect game.ask("why 3 C")
+    == "Spine 3 is ruled out of C. A needs it, since spine 1 and spine 2 are ruled out of A."
 }
