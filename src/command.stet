@@ -1,5 +1,6 @@
 // Reads a line that the player typed.
 import ./anatomy { BoneId, Part }
+import ./hints { Extent }
 import ./museum { Museum, Stand }
 import ./pairs { Pair }
 
@@ -20,7 +21,7 @@ pub type Command =
   | strike(Pair)
   | unstrike(Pair)
   | why(Pair)
-  | hint
+  | hint(Extent)
   | peek
   | help
   | quit
@@ -39,7 +40,7 @@ pub table Verb | usage: Str         | purpose: Str {
   strike       | "strike 9 C"       | "cross bone 9 off skeleton C on your sheet"
   unstrike     | "unstrike 9 C"     | "restore a pair that's struck on your sheet"
   why          | "why 9 C"          | "ask whether bone 9 is ruled out of C, and why"
-  hint         | "hint"             | "learn the owner of one misplaced bone"
+  hint         | "hint [all]"       | "have the next pair struck for you, or its whole round"
   peek         | "peek"             | "learn the owner of one misplaced bone"
   help         | "help"             | "show the rules and these commands"
   quit         | "quit"             | "give up"
@@ -77,7 +78,8 @@ pub fn parse(line: Str, museum: Museum) -> Command? {
     (:strike, [id, letter]) => :strike(pair(id, letter, museum))
     (:unstrike, [id, letter]) => :unstrike(pair(id, letter, museum))
     (:why, [id, letter]) => :why(pair(id, letter, museum))
-    (:hint, []) => :hint
+    (:hint, []) => :hint(:one_pair)
+    (:hint, ["all"]) => :hint(:whole_round)
     (:peek, []) => :peek
     (:help, []) => :help
     (:quit, []) => :quit

@@ -27,6 +27,9 @@ test "other mistakes say which command was meant" {
   expect typed("dance") fails :unknown_command
   expect typed("swap 1") fails :usage(:swap)
   expect typed("detach 1 2") fails :usage(:detach)
+  expect typed("why 9") fails :usage(:why)
+  expect typed("hint 9") fails :usage(:hint)
+  expect typed("peek all") fails :usage(:peek)
 }
 
 test "a part is measured by its name, or by a bone's number" {

@@ -4,6 +4,7 @@ part game_proof
 import ./anatomy { Bone, BoneId, Part }
 import ./command { Command, Mistake, Move, Verb }
 import ./explain
+import ./hints { Extent }
 import ./museum { Museum, Place, Refusal, Stand }
 import ./notebook
 import ./notes { Species }
@@ -86,8 +87,10 @@ pub fn Game.new(take puzzle: Puzzle) -> Game {
 }
 
 pub fn Game.opening(self) -> List<Text> {
-  advice =
-    paragraph("Try \"measure skull\", then \"swap\" and two bones' numbers. Or type \"help\".")
+  advice = paragraph(
+    "Try \"measure skull\", then \"swap\" and two bones' numbers. "
+      + "If you're stuck, type \"hint\". Or type \"help\"."
+  )
   wording.spaced([paragraph(story), notebook.page(@puzzle.species), @show(_ => true), advice])
 }
 
@@ -102,6 +105,7 @@ pub fn Game.respond(edit self, line: Str) -> List<Text> {
       some(:undo) => has_undone(old self, self)
       some(:strike(pair)) => has_marked(old self, pair, true, self)
       some(:unstrike(pair)) => has_marked(old self, pair, false, self)
+      some(:hint(_)) => identical(self, Game { ..old self, struck: @struck })
       some(:quit) => identical(self, Game { ..old self, is_over: true })
       else => identical(self, old self)
     }
@@ -127,7 +131,8 @@ pub fn Game.respond(edit self, line: Str) -> List<Text> {
     :strike(pair) => @strike(pair)
     :unstrike(pair) => @unstrike(pair)
     :why(pair) => @why(pair)
-    :hint | :peek => paragraph(@photograph())
+    :hint(extent) => @hint(extent)
+    :peek => paragraph(@photograph())
     :help => help()
     :quit => {
       @is_over = true
@@ -247,6 +252,21 @@ fn Game.why(self, pair: Pair) -> List<Text> {
   (crate, rulings) = (@puzzle.museum.crate, @rulings())
   ruling = rulings.get(pair) else return paragraph(explain.allowed(crate, pair))
   explain.ruled_out(crate, @puzzle.species, pair, ruling.reason)
+}
+
+fn Game.hint(edit self, extent: Extent) -> List<Text> {
+  (hall, rulings) = (@puzzle.museum, @rulings())
+  match hints.choose(rulings, @struck, hall, extent) {
+    :unstrike(pair) =>
+      paragraph("{explain.allowed(hall.crate, pair)} It's no longer struck.") + @unstrike(pair)
+    :strike(pair) =>
+      explain.ruled_out(hall.crate, @puzzle.species, pair, rulings[pair].reason) + @strike(pair)
+    :strike_round(round) => {
+      @struck.extend(round)
+      paragraph("Struck {round.size.with_noun("pair", "pairs")}.") + sheet.page(@struck, hall)
+    }
+    :nothing_left => paragraph("Nothing more can be ruled out.") + paragraph(@photograph())
+  }
 }
 
 // The skulls are the point of the puzzle, so they're given away last.

@@ -93,6 +93,7 @@ fn typed(step: (Verb, Number, Number, Bool)) -> Text {
     :attach if is_other_form => "attach {a} to {b}"
     :attach => "attach {a} to {stand_letter(b % 3)}"
     :strike | :unstrike | :why => "{verb.name} {a} {stand_letter(b % 3)}"
+    :hint if is_other_form => "hint all"
     else => verb.name
   }
 }
@@ -353,4 +354,74 @@ test "a reason can rest on a trial" {
       + "Trial shows that with it there, every way of mounting the other bones fails."
   expect game.ask("why 3 C")
     == "Spine 3 is ruled out of C. A needs it, since spine 1 and spine 2 are ruled out of A."
+}
+
+fn Game.struck_names(self) -> List<Text> { @struck.keys().sorted().map(pair => pair_name(pair)) }
+
+test "a hint strikes a pair, explains it as why does, and prints its row" {
+  var game = seeded(5), by_hand = seeded(5)
+  expect game.opening().last_items(2).join(" ").contains("\"hint\"")
+  for pair in ["9 C", "15 A", "24 C", "1 B", "2 C"] {
+    expect game.respond("hint") == by_hand.respond("why {pair}") + by_hand.respond("strike {pair}")
+    expect game.struck == by_hand.struck
+  }
+}
+
+test "a hint prefers a bone that's mounted, and undo leaves the sheet alone" {
+  var game = seeded(5)
+  for line in ["detach 9", "hint", "undo"] { _ = game.respond(line) }
+  expect game.struck_names() == ["15 A"] and game.puzzle == seeded(5).puzzle
+}
+
+test "a hint first takes back a wrong strike" {
+  var game = seeded(5)
+  _ = game.respond("strike 9 A")
+  expect game.respond(each("hint", "hint all")) == [
+    "The evidence allows spiny skull 9 on A. It's no longer struck.",
+    "skull   7 ABC   8 ABC   9 ABC",
+  ]
+  expect game.struck.is_empty()
+}
+
+test "hint all strikes a round at a time, and then shows the photograph" {
+  var game = seeded(5)
+  answer = game.respond("hint all")
+  expect answer[0] == "Struck 15 pairs." and answer[1..] == game.respond("sheet")
+  expect answer.last_items(8) == [
+    "spine   1 A.C   2 AB.   3 .B.",
+    "neck    4 .BC   5 A.C   6 ABC",
+    "skull   7 ABC   8 ABC   9 AB.",
+    "arm    10 A.C  11 AB.  12 AB.",
+    "claw   13 ABC  14 ABC  15 .BC",
+    "leg    16 ABC  17 ABC  18 ABC",
+    "foot   19 ABC  20 ABC  21 .BC",
+    "tail   22 AB.  23 ABC  24 A..",
+  ]
+  for count in [15, 13, 3, 2] {
+    expect game.respond("hint all")[0] == "Struck {count} pairs."
+  }
+
+  for id in 0..24 { expect game.struck.count(pair => pair.bone == id) == 2 }
+  expect game.respond(each("hint", "hint all")) == [
+    "Nothing more can be ruled out.",
+    "An old photograph of the dig shows neck 5 in the Astrotherium (A).",
+  ]
+}
+
+test "hint all strikes a trial's pair alone" {
+  var game = seeded(4)
+  for count in [11, 18, 5] {
+    expect game.respond("hint all")[0] == "Struck {count} pairs."
+  }
+
+  expect not game.struck_names().has("2 A")
+  expect game.respond("hint all")[0] == "Struck 1 pair." and game.struck_names().has("2 A")
+}
+
+test "hints leave a bone every skeleton that it can win on" {
+  var game = seeded(5, 6)
+  expect List.filled_by(13, _ => first_number(game.say("hint all"))).sum() == 218
+  expect game.respond("hint all")[0] == "Nothing more can be ruled out."
+  expect game.respond("sheet")
+    .has("foot   37 .....F  38 AB....  39 ..CDE.  40 ..CDE.  41 ..CDE.  42 AB....")
 }
