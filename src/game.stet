@@ -20,6 +20,7 @@ pub type Game {
   puzzle: Puzzle,
   history: List<Museum> = [],  // The hall before each move that hasn't been taken back.
   struck: Set<Pair> = Set(),   // The pairs that are struck on the sheet, rightly or wrongly.
+  help_count: Int = 0,         // How many times the player has typed why, hint or peek.
   pub readonly is_over: Bool = false,
 }
   // Whatever has been played or taken back, the puzzle is still fair.
@@ -67,6 +68,12 @@ spec fn has_marked(before: Game, pair: Pair, is_struck: Bool, after: Game) -> Bo
   }
 }
 
+// The request for help is counted, and nothing else changes but the sheet.
+spec fn has_asked(before: Game, after: Game) -> Bool {
+  after.help_count == before.help_count + 1
+    and identical(after, Game { ..before, struck: after.struck, help_count: after.help_count })
+}
+
 // The bone that would hold this one isn't on the stand.
 data NoHolder { bone: BoneId, stand: Stand }
 
@@ -105,7 +112,8 @@ pub fn Game.respond(edit self, line: Str) -> List<Text> {
       some(:undo) => has_undone(old self, self)
       some(:strike(pair)) => has_marked(old self, pair, true, self)
       some(:unstrike(pair)) => has_marked(old self, pair, false, self)
-      some(:hint(_)) => identical(self, Game { ..old self, struck: @struck })
+      some(:why(_)) | some(:peek) => has_asked(old self, self) and identical(@struck, old @struck)
+      some(:hint(_)) => has_asked(old self, self)
       some(:quit) => identical(self, Game { ..old self, is_over: true })
       else => identical(self, old self)
     }
@@ -120,6 +128,7 @@ pub fn Game.respond(edit self, line: Str) -> List<Text> {
   }
 
   typed = command.parse(line, @puzzle.museum) catch e { return paragraph(@mistake_text(e)) }
+  if typed is some(:why(_) | :hint(_) | :peek) { @help_count += 1 }
   match typed else return [] {
     :move(move) => @play(move)
     :look(some(stand)) => @report(stand)
@@ -315,6 +324,10 @@ fn Game.ending(self) -> List<Text> {
   }
 
   lines.push("You restored the hall in {@history.size.with_noun("move", "moves")}.")
+  if @help_count > 0 {
+    lines.push("You asked for help {@help_count.with_noun("time", "times")}.")
+  }
+
   lines
 }
 

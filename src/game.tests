@@ -62,7 +62,8 @@ test "the count at the end leaves out moves that were refused or taken back" {
     _ = game.respond(line)
   }
 
-  expect game.say("swap 5 6").ends_with("You restored the hall in 3 moves.")
+  expect game.say("swap 5 6")
+    .ends_with("You restored the hall in 3 moves. You asked for help 1 time.")
 }
 
 test "undo takes back moves, and not refusals" {
@@ -424,4 +425,15 @@ test "hints leave a bone every skeleton that it can win on" {
   expect game.respond("hint all")[0] == "Nothing more can be ruled out."
   expect game.respond("sheet")
     .has("foot   37 .....F  38 AB....  39 ..CDE.  40 ..CDE.  41 ..CDE.  42 AB....")
+}
+
+test "the ending counts why, hint and peek, whatever they answered or was undone" {
+  var game = Game(swapped_heads())
+  for line in ["help", "strike 1 A", "hint", "hint 2", "detach 3", "hint all", "undo", "undo"] {
+    _ = game.respond(line)
+  }
+
+  request = each("why 1 A", "hint", "peek")
+  for _ in 0..998 { _ = game.respond(request) }
+  expect game.say("swap 5 6").ends_with("in 1 move. You asked for help 1,000 times.")
 }

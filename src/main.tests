@@ -76,3 +76,18 @@ test "the screen settles a skull whose rival misses by less than a centimeter" w
   (seed, count) = each((87, 3), (80, 4), (2, 5), (61, 6))
   with_program(() => win_from_the_screen(u32(seed), count, 0))
 }
+
+test "a struck pair doesn't stop a win, which ends with the requests for help" with scenarios {
+  var typed: List<Text> = ["peek", "why 9 A", "why 9 D", "hint", "strike 9 A", "sheet"]
+  (on_a, on_b) = ([2, 5, 9, 11, 14, 16, 19, 24], [3, 4, 7, 12, 15, 18, 20, 22])
+  for bone in 1..=24 { typed.push("detach {bone}") }
+  for bone in 1..=24 {
+    letter = if on_a.has(bone) { "A" } else if on_b.has(bone) { "B" } else { "C" }
+    typed.push("attach {bone} to {letter}")
+  }
+
+  with_program(() => {
+    played = run_command("--seed 5", input: typed.join("\n"))
+    expect played.stdout.ends_with("in 48 moves.\nYou asked for help 3 times.\n\n")
+  })
+}
