@@ -1,6 +1,7 @@
 import random { Rng }
 import ./anatomy { Stain }
 import ./dig { BeastCount }
+import ./reasoner { SeenPair }
 import ./referee
 import ./samples { swapped_heads }
 import ./screen { Saying, Screen }
@@ -436,4 +437,67 @@ test "the ending counts why, hint and peek, whatever they answered or was undone
   request = each("why 1 A", "hint", "peek")
   for _ in 0..998 { _ = game.respond(request) }
   expect game.say("swap 5 6").ends_with("in 1 move. You asked for help 1,000 times.")
+}
+
+fn expect_true_reasons(seed: u32, count: BeastCount) {
+  var game = seeded(seed, count), rng = random.new(seed)
+  seen = game.seen()
+  findings = reasoner.findings(seen)
+  for bone in seen.bones {
+    _ = game.respond(random_move(edit rng, count))
+    for species in seen.species {
+      pair = "{bone.number} {species.letter}"
+      if rng.chance(0.3) { _ = game.respond("strike {pair}") }
+      answer = game.respond("why {pair}")
+      expected = findings.get((bone.number, copy species.letter))?.answer
+        else "The evidence allows {bone.name} on {species.letter}."
+      expect screen.words(answer.join(" ")).join(" ") == expected
+      expect answer.all(line => line.char_count() <= 80)
+    }
+  }
+}
+
+test "every answer to why follows from the printed evidence" (seed: u32, count: BeastCount) {
+  expect_true_reasons(seed, count)
+}
+
+test "hints follow the rounds, whatever is moved or struck" (seed: u32, count: BeastCount) {
+  var game = seeded(seed, count), rng = random.new(seed), struck = Set<SeenPair>()
+  findings = reasoner.findings(game.seen())
+  loop {
+    _ = game.respond(random_move(edit rng, count))
+    if game.is_over { break }
+    while rng.chance(0.5) {
+      pair: SeenPair = (rng.between(1, 8 * count), "{stand_letter(rng.below(count))}")
+      _ = game.respond("strike {pair.0} {pair.1}")
+      struck.add(pair)
+    }
+
+    (seen, is_all) = (game.seen(), rng.chance(0.5))
+    var by_hand = copy game
+    answer = game.respond(if is_all { "hint all" } else { "hint" })
+    unstruck = findings.filter((pair, _) => not struck.has(pair))
+    earliest = unstruck.map((_, finding) => finding.round).min()
+    round = unstruck.filter((_, finding) => finding.round == earliest).keys().sorted()
+    if struck.keys().sorted().first_where(pair => not findings.has(pair)) is some(wrong) {
+      expect answer[0].starts_with(by_hand.say("why {wrong.0} {wrong.1}"))
+      expect answer[1..] == by_hand.respond("unstrike {wrong.0} {wrong.1}")
+      struck.swap_remove(wrong)
+    } else if round.is_empty() {
+      expect answer[0] == "Nothing more can be ruled out."
+        and answer[1..] == by_hand.respond("peek")
+      break
+    } else if is_all {
+      for pair in round { _ = by_hand.respond("strike {pair.0} {pair.1}") }
+      expect first_number(answer[0]) == round.size and answer[1..] == by_hand.respond("sheet")
+      struck.extend(round)
+    } else {
+      next = round.first_where(pair => seen.bones[pair.0 - 1].letter == pair.1) else round[0]
+      name = "{next.0} {next.1}"
+      expect answer == by_hand.respond("why {name}") + by_hand.respond("strike {name}")
+      struck.add(next)
+    }
+
+    expect game.struck == by_hand.struck
+  }
 }

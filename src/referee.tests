@@ -162,8 +162,8 @@ pub fn measurements(seen: Screen, part: Str) -> List<Text> {
   rows
 }
 
-fn span(range: (Int, Int)) -> Text {
+pub fn span(range: (Int, Int)) -> Text {
   if range.0 == range.1 { "{range.0}" } else { "{range.0}-{range.1}" }
 }
 
-fn sentence(text: Str) -> Text { "{text[..1].upper_ascii()}{text[1..]}" }
+pub fn sentence(text: Str) -> Text { "{text[..1].upper_ascii()}{text[1..]}" }

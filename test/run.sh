@@ -52,3 +52,14 @@ for seed in $(seq 580 620); do
   printf 'help\nmeasure spine\ndetach 1\ndetach 7\n' | timeout 20 "$PROGRAM" --beasts 6 --seed "$seed" > out
   if sed 's/─/-/g; s/├/-/g; s/└/-/g; s/│/-/g; s/✓/-/g; s/✗/-/g' out | grep '.\{81\}'; then exit 1; fi
 done
+
+# With six beasts, every reason and hint comes promptly and fits too. Seed 227 takes 15 trials.
+for seed in 5 227 1621; do
+  {
+    for bone in $(seq 48); do for letter in A B C D E F; do echo "why $bone $letter"; done; done
+    printf 'hint all\nsheet\n'
+    yes hint | head -n 240
+  } | timeout 60 "$PROGRAM" --beasts 6 --seed "$seed" > out
+  grep -q 'Nothing more can be ruled out' out
+  if sed '1,/^Skeletons:/d' out | grep '.\{81\}'; then exit 1; fi
+done
