@@ -139,7 +139,7 @@ pub fn Game.respond(edit self, line: Str) -> List<Text> {
     :sheet => sheet.page(@struck, @puzzle.museum)
     :strike(pair) => @strike(pair)
     :unstrike(pair) => @unstrike(pair)
-    :why(pair) => @why(pair)
+    :why(pair) => @why(@rulings(), pair)
     :hint(extent) => @hint(extent)
     :peek => paragraph(@photograph())
     :help => help()
@@ -257,8 +257,8 @@ fn Game.sheet_row(self, id: BoneId) -> Text {
 // This takes a few milliseconds, so it's worked out for each request and not kept.
 fn Game.rulings(self) -> Rulings { rounds.rule_out(@puzzle.museum.crate, @puzzle.species) }
 
-fn Game.why(self, pair: Pair) -> List<Text> {
-  (crate, rulings) = (@puzzle.museum.crate, @rulings())
+fn Game.why(self, rulings: Rulings, pair: Pair) -> List<Text> {
+  crate = @puzzle.museum.crate
   ruling = rulings.get(pair) else return paragraph(explain.allowed(crate, pair))
   explain.ruled_out(crate, @puzzle.species, pair, ruling.reason)
 }
@@ -268,8 +268,7 @@ fn Game.hint(edit self, extent: Extent) -> List<Text> {
   match hints.choose(rulings, @struck, hall, extent) {
     :unstrike(pair) =>
       paragraph("{explain.allowed(hall.crate, pair)} It's no longer struck.") + @unstrike(pair)
-    :strike(pair) =>
-      explain.ruled_out(hall.crate, @puzzle.species, pair, rulings[pair].reason) + @strike(pair)
+    :strike(pair) => @why(rulings, pair) + @strike(pair)
     :strike_round(round) => {
       @struck.extend(round)
       paragraph("Struck {round.size.with_noun("pair", "pairs")}.") + sheet.page(@struck, hall)

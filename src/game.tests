@@ -439,26 +439,25 @@ test "the ending counts why, hint and peek, whatever they answered or was undone
   expect game.say("swap 5 6").ends_with("in 1 move. You asked for help 1,000 times.")
 }
 
-fn expect_true_reasons(seed: u32, count: BeastCount) {
+test "every answer to why follows from the printed evidence" (seed: u32, count: BeastCount) {
   var game = seeded(seed, count), rng = random.new(seed)
-  seen = game.seen()
+  (seen, rulings) = (game.seen(), game.rulings())
   findings = reasoner.findings(seen)
-  for bone in seen.bones {
-    _ = game.respond(random_move(edit rng, count))
-    for species in seen.species {
-      pair = "{bone.number} {species.letter}"
-      if rng.chance(0.3) { _ = game.respond("strike {pair}") }
-      answer = game.respond("why {pair}")
-      expected = findings.get((bone.number, copy species.letter))?.answer
-        else "The evidence allows {bone.name} on {species.letter}."
-      expect screen.words(answer.join(" ")).join(" ") == expected
-      expect answer.all(line => line.char_count() <= 80)
+  for pair in pairs.all(8 * count, count) {
+    (bone, letter) = (seen.bones[pair.bone], seen.species[pair.stand].letter)
+    answer = game.why(rulings, pair)
+    expected = findings.get((bone.number, copy letter))?.answer
+      else "The evidence allows {bone.name} on {letter}."
+    expect screen.words(answer.join(" ")).join(" ") == expected
+    expect answer.all(line => line.char_count() <= 80)
+
+    // Typing the question works out the rounds again, so that's done for only some of the pairs.
+    if rng.chance(0.05) {
+      _ = game.respond(random_move(edit rng, count))
+      _ = game.respond("strike {bone.number} {stand_letter(rng.below(count))}")
+      expect game.respond("why {bone.number} {letter}") == answer
     }
   }
-}
-
-test "every answer to why follows from the printed evidence" (seed: u32, count: BeastCount) {
-  expect_true_reasons(seed, count)
 }
 
 test "hints follow the rounds, whatever is moved or struck" (seed: u32, count: BeastCount) {
