@@ -54,6 +54,17 @@ pub spec fn settles_skulls(crate: [Bone], species: [Species], owners: [Stand]) -
   }
 }
 
+// No restoration has this bone on this skeleton.
+pub spec fn is_ruled_out(crate: [Bone], species: [Species], pair: Pair) -> Bool {
+  every owners: List<Stand> {
+    if is_restoration(crate, species, owners) { owners.get(pair.bone) != pair.stand }
+  }
+}
+
+pub spec fn are_ruled_out(crate: [Bone], species: [Species], known: Set<Pair>) -> Bool {
+  every pair in known { is_ruled_out(crate, species, pair) }
+}
+
 // Returns none if the evidence leaves each skull no owner but the one in `owners`.
 pub fn find_rival(crate: [Bone], species: [Species], owners: [Stand]) -> List<Placement>? {
   require owners.size == crate.size
@@ -92,6 +103,15 @@ pub fn find_restoration(
   ruled_out: Set<Pair>,
   pair: Pair,
 ) -> List<Stand>? {
+  require pair.bone < crate.size
+  claim if result is none and are_ruled_out(crate, species, ruled_out) {
+    is_ruled_out(crate, species, pair)
+  }
+
+  claim if result is some(owners) {
+    is_restoration(crate, species, owners) and owners[pair.bone] == pair.stand
+  }
+
   options = allowed_placements(crate, species).filter(option => {
     (option.bone != pair.bone or option.stand == pair.stand)
       and not ruled_out.has(Pair { bone: option.bone, stand: option.stand })
@@ -99,8 +119,28 @@ pub fn find_restoration(
 
   needs = all_needs(crate.size, species.size)
   var dead_ends = List.filled(needs.size, 0)
+  prove every owners: List<Stand> {
+    if are_ruled_out(crate, species, ruled_out)
+        and is_restoration(crate, species, owners)
+        and owners.get(pair.bone) == pair.stand {
+      completes(crate, options, needs, owners)
+    }
+  } by {
+    prove every id, stand in owners { not ruled_out.has(Pair { bone: id, stand }) }
+    prove every id, stand in owners { offers(options, id, stand) }
+    restoration_completes(crate, species, options, needs, owners)
+  }
+
   found = try search(crate, options, needs, edit dead_ends)
-  List.filled_by(crate.size, id => {
+  stands = stands_in(found, crate.size)
+  proof solution_is_restoration(crate, species, found, stands)
+  stands
+}
+
+fn stands_in(found: [Placement], bone_count: Size) -> List<Stand> {
+  claim result.size == bone_count and every id, stand in result { offers(found, id, stand) }
+
+  List.filled_by(bone_count, id => {
     found.first_where(each => each.bone == id)?.stand else panic("every bone needs an owner")
   })
 }
@@ -130,6 +170,8 @@ fn placement(species: Species, stand: Stand, id: BoneId, bone: Bone) -> Placemen
 
 fn all_needs(bone_count: Size, stand_count: Size) -> List<Need> {
   claim every need in result { is_in_range(need, bone_count, stand_count) }
+  claim every id in 0..bone_count { result.has(:owner(id)) }
+  claim every stand in 0..stand_count, part: Part { result.has(:part(stand, part)) }
 
   var needs = List<Need>()
   for id in 0..bone_count { needs.push(:owner(id)) }
@@ -149,6 +191,12 @@ fn search(
 ) -> List<Placement>? {
   claim if result is none {
     every owners: List<Stand> { not completes(crate, options, needs, owners) }
+  }
+
+  claim if result is some(found) {
+    every each in found { options.has(each) }
+      and every each in needs { is_met(found, each) }
+      and all_coexist(crate, found)
   }
 
   need = most_pressing(crate.size, options, needs, dead_ends) else return []

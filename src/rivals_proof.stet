@@ -1,4 +1,4 @@
-// Why the search can't miss a rival.
+// Why the search can't miss a restoration, and why what it finds is one.
 part of rivals
 
 // These owners are a way to meet the needs from among the options.
@@ -29,6 +29,7 @@ spec fn describes(option: Placement, species: Species, bone: Bone) -> Bool {
 spec fn is_genuine(crate: [Bone], species: [Species], option: Placement) -> Bool {
   option.bone < crate.size
     and option.stand < species.size
+    and permits(species[option.stand], crate[option.bone])
     and describes(option, species[option.stand], crate[option.bone])
 }
 
@@ -84,4 +85,73 @@ proof fn need_is_met(
     :owner(id) => prove offers(options, id, owners[id])
     :part(stand, part) => prove has_part(crate, owners, stand, part)
   }
+}
+
+spec fn is_met(found: [Placement], need: Need) -> Bool {
+  any each in found { each.meets(need) }
+}
+
+spec fn all_coexist(crate: [Bone], found: [Placement]) -> Bool {
+  every a in found, b in found {
+    if a != b and a.bone < crate.size and b.bone < crate.size { can_coexist(crate, a, b) }
+  }
+}
+
+proof fn solution_is_restoration(
+  crate: [Bone],
+  species: [Species],
+  found: [Placement],
+  owners: [Stand],
+) {
+  require all_coexist(crate, found) and every each in found { is_genuine(crate, species, each) }
+  require every stand in 0..species.size, part: Part { is_met(found, :part(stand, part)) }
+  require owners.size == crate.size and every id, stand in owners { offers(found, id, stand) }
+  claim is_restoration(crate, species, owners)
+
+  prove every each in found { chooses(owners, each) }
+  prove every stand in 0..species.size, part: Part { has_part(crate, owners, stand, part) }
+  prove every a in 0..crate.size, b in 0..crate.size {
+    if a != b and owners[a] == owners[b] { belong_together(crate[a], crate[b]) }
+  }
+
+  prove every stand in 0..species.size, id in 0..crate.size {
+    if owners[id] == stand {
+      verdict.suits(species[stand], crate[id], least_size(found, stand))
+    }
+  } by {
+    prove every each in found {
+      verdict.suits(species[each.stand], crate[each.bone], least_size(found, each.stand))
+    } by {
+      suits_least_size(crate, species, found, each)
+    }
+  }
+}
+
+// The bone that sets the least size overlaps each of the others.
+proof fn suits_least_size(crate: [Bone], species: [Species], found: [Placement], one: Placement) {
+  require all_coexist(crate, found) and every each in found { is_genuine(crate, species, each) }
+  require found.has(one)
+  claim verdict.suits(species[one.stand], crate[one.bone], least_size(found, one.stand))
+
+  if species[one.stand].measure(one.bone, crate[one.bone]) is some(measurement) {
+    range = measurement.sizes()
+    prove one.sizes == range
+    prove range.smallest <= least_size(found, one.stand) <= range.largest
+    prove sizes.agrees(measurement, least_size(found, one.stand))
+  }
+}
+
+// The least size that isn't too small for any bone on this stand.
+spec fn least_size(found: [Placement], stand: Int) -> Int {
+  claim every each in found {
+    if each.stand == stand and each.sizes is some(range) { range.smallest <= result }
+  }
+
+  claim result == 0 or any each in found {
+    each.stand == stand and each.sizes is some(range) and range.smallest == result
+  }
+
+  last = found.last() else return 0
+  rest = least_size(found[..found.size - 1], stand)
+  if last.stand == stand and last.sizes is some(range) { max(rest, range.smallest) } else { rest }
 }
