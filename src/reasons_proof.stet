@@ -2,7 +2,7 @@
 part of reasons
 
 // A proof's lists can be of any length, but every bone in a real crate has an id.
-spec fn has_ids(crate: [Bone]) -> Bool { BoneId.of(crate.size) is not none }
+pub spec fn has_ids(crate: [Bone]) -> Bool { BoneId.of(crate.size) is not none }
 
 pub proof fn reason_suffices(crate: [Bone], species: [Species], pair: Pair, reason: Reason) {
   require has_ids(crate) and is_true(crate, species, pair, reason)
