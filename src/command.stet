@@ -59,6 +59,9 @@ pub spec fn is_within(move: Move, museum: Museum) -> Bool {
 pub fn parse(line: Str, museum: Museum) -> Command? {
   claim if succeeds and result is some(:move(move)) { is_within(move, museum) }
   claim if succeeds and result is some(:look(some(at))) { at < museum.stand_count }
+  claim if succeeds and result is some(:strike(pair) | :unstrike(pair) | :why(pair)) {
+    pair.is_within(museum.crate.size, museum.stand_count)
+  }
 
   lowered = line.lower_ascii()
   words = lowered.words().list()

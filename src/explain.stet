@@ -6,6 +6,7 @@ import ./notes { Species }
 import ./pairs { Pair }
 import ./puzzle { Puzzle }
 import ./reasons { Obstacle, Reason }
+import ./rivals { is_ruled_out }
 import ./sizes { Measurement }
 import ./wording { bone_name, capitalized, paragraph, range_text, stand_letter }
 
@@ -54,11 +55,18 @@ fn origin(crate: [Bone], id: BoneId) -> Text {
   "{bone_name(crate, id)} lay in the {crate[id].stain.name} {crate[id].stain.layer}"
 }
 
-pub fn allowed(crate: [Bone], pair: Pair) -> Text {
+pub fn allowed(crate: [Bone], species: [Species], pair: Pair) -> Text {
+  // What this says is true.
+  proved require not is_ruled_out(crate, species, pair)
+
   "The evidence allows {bone_name(crate, pair.bone)} on {stand_letter(pair.stand)}."
 }
 
 pub fn ruled_out(crate: [Bone], species: [Species], pair: Pair, reason: Reason) -> List<Text> {
+  // What this says is true.
+  proved require is_ruled_out(crate, species, pair)
+    and reasons.is_true(crate, species, pair, reason)
+
   (name, here) = (bone_name(crate, pair.bone), stand_letter(pair.stand))
   because: Text = match reason {
     :against_note(remark) =>

@@ -11,7 +11,7 @@ import ./notes { Species }
 import ./outline
 import ./pairs { Pair }
 import ./puzzle { Puzzle, is_fair, is_restored, wears_wrongly }
-import ./rivals { has_part, is_restoration }
+import ./rivals { has_part, is_restoration, is_ruled_out }
 import ./rounds { Rulings }
 import ./sheet
 import ./wording { bone_name, capitalized, pair_name, paragraph, stand_letter }
@@ -26,6 +26,7 @@ pub type Game {
   // Whatever has been played or taken back, the puzzle is still fair.
   claim is_fair(@puzzle)
   claim every earlier in @history { has_same_bones(earlier, @puzzle.museum) }
+  claim every pair in @struck { @is_on_sheet(pair) }
   // The game never goes on past a hall that's restored.
   claim @is_over or not is_restored(@puzzle.species, @puzzle.museum)
   claim @is_over or every earlier in @history { not is_restored(@puzzle.species, earlier) }
@@ -41,6 +42,16 @@ spec fn has_same_bones(a: Museum, b: Museum) -> Bool {
 }
 
 spec fn Game.is_won(self) -> Bool { is_restored(@puzzle.species, @puzzle.museum) }
+
+spec fn Game.is_on_sheet(self, pair: Pair) -> Bool {
+  pair.is_within(@puzzle.museum.crate.size, @puzzle.species.size)
+}
+
+// The pair is struck if it's ruled out, and not otherwise.
+spec fn Game.is_marked_rightly(self, pair: Pair) -> Bool {
+  @struck.has(pair)
+    == (@is_on_sheet(pair) and is_ruled_out(@puzzle.museum.crate, @puzzle.species, pair))
+}
 
 // A legal move is made and counted. Any other changes nothing.
 spec fn has_played(before: Game, move: Move, after: Game) -> Bool {
@@ -72,6 +83,15 @@ spec fn has_marked(before: Game, pair: Pair, is_struck: Bool, after: Game) -> Bo
 spec fn has_asked(before: Game, after: Game) -> Bool {
   after.help_count == before.help_count + 1
     and identical(after, Game { ..before, struck: after.struck, help_count: after.help_count })
+}
+
+// No right mark is spoiled, and a wrong one is mended if there is any.
+spec fn has_improved_sheet(before: Game, after: Game) -> Bool {
+  every pair: Pair {
+    if before.is_marked_rightly(pair) { after.is_marked_rightly(pair) }
+  }
+    and (every pair: Pair { before.is_marked_rightly(pair) }
+      or any pair: Pair { after.struck.has(pair) != before.struck.has(pair) })
 }
 
 // The bone that would hold this one isn't on the stand.
@@ -113,7 +133,7 @@ pub fn Game.respond(edit self, line: Str) -> List<Text> {
       some(:strike(pair)) => has_marked(old self, pair, true, self)
       some(:unstrike(pair)) => has_marked(old self, pair, false, self)
       some(:why(_)) | some(:peek) => has_asked(old self, self) and identical(@struck, old @struck)
-      some(:hint(_)) => has_asked(old self, self)
+      some(:hint(_)) => has_asked(old self, self) and has_improved_sheet(old self, self)
       some(:quit) => identical(self, Game { ..old self, is_over: true })
       else => identical(self, old self)
     }
@@ -241,6 +261,8 @@ fn Game.undo(edit self) -> List<Text> {
 }
 
 fn Game.strike(edit self, pair: Pair) -> List<Text> {
+  proved require @is_on_sheet(pair)
+
   if not @struck.add(pair) { return ["{pair_name(pair)} is already struck."] }
   [@sheet_row(pair.bone)]
 }
@@ -258,16 +280,25 @@ fn Game.sheet_row(self, id: BoneId) -> Text {
 fn Game.rulings(self) -> Rulings { rounds.rule_out(@puzzle.museum.crate, @puzzle.species) }
 
 fn Game.why(self, rulings: Rulings, pair: Pair) -> List<Text> {
+  proved require @is_on_sheet(pair)
+  proved require rounds.are_exact(@puzzle.museum.crate, @puzzle.species, rulings)
+  proved require rounds.are_well_founded(@puzzle.museum.crate, @puzzle.species, rulings)
+
   crate = @puzzle.museum.crate
-  ruling = rulings.get(pair) else return paragraph(explain.allowed(crate, pair))
+  ruling = rulings.get(pair) else return paragraph(explain.allowed(crate, @puzzle.species, pair))
   explain.ruled_out(crate, @puzzle.species, pair, ruling.reason)
 }
 
 fn Game.hint(edit self, extent: Extent) -> List<Text> {
+  claim identical(self, Game { ..old self, struck: @struck })
+  claim has_improved_sheet(old self, self)
+
   (hall, rulings) = (@puzzle.museum, @rulings())
   match hints.choose(rulings, @struck, hall, extent) {
-    :unstrike(pair) =>
-      paragraph("{explain.allowed(hall.crate, pair)} It's no longer struck.") + @unstrike(pair)
+    :unstrike(pair) => {
+      allowed = explain.allowed(hall.crate, @puzzle.species, pair)
+      paragraph("{allowed} It's no longer struck.") + @unstrike(pair)
+    }
     :strike(pair) => @why(rulings, pair) + @strike(pair)
     :strike_round(round) => {
       @struck.extend(round)

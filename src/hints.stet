@@ -7,7 +7,22 @@ pub type Extent = one_pair | whole_round
 
 pub type Hint = unstrike(Pair) | strike(Pair) | strike_round(List<Pair>) | nothing_left
 
+// The pair is ruled out and unstruck, and every pair of an earlier round is struck.
+spec fn is_due(rulings: Rulings, struck: Set<Pair>, pair: Pair) -> Bool {
+  rulings.get(pair) is some(own) and not struck.has(pair) and every other, ruling in rulings {
+    if ruling.round < own.round { struck.has(other) }
+  }
+}
+
 pub fn choose(rulings: Rulings, struck: Set<Pair>, hall: Museum, extent: Extent) -> Hint {
+  claim match result {
+    :unstrike(pair) => struck.has(pair) and not rulings.has(pair)
+    :strike(pair) => is_due(rulings, struck, pair)
+    :strike_round(round) => not round.is_empty()
+      and every pair: Pair { round.has(pair) == is_due(rulings, struck, pair) }
+    :nothing_left => every pair: Pair { struck.has(pair) == rulings.has(pair) }
+  }
+
   mistakes = struck.keys().filter(pair => not rulings.has(pair))
   if mistakes.min() is some(lowest) { return :unstrike(lowest) }
 
