@@ -7,21 +7,32 @@ pub fn Game.restored_hall(self) -> Museum {
   claim never panics
   claim terminates
 
+  @hall_for(@puzzle.owners)
+}
+
+// Any restoration can be mounted, and wins. So a pair that isn't ruled out can be won with.
+fn Game.hall_for(self, owners: [Stand]) -> Museum {
+  proved require is_restoration(@puzzle.museum.crate, @puzzle.species, owners)
+  claim succeeds and is_restored(@puzzle.species, result)
+  claim succeeds and every id, owner in owners { result.stand_under(id) == owner }
+  claim never panics
+  claim terminates
+
   var hall = copy @puzzle.museum
   clear_stands(edit hall)
   for at, part in Part.all {
-    for id, owner in @puzzle.owners {
-      invariant has_same_bones(hall, @puzzle.museum) and is_rebuilt_to(hall, @puzzle.owners, at, id)
+    for id, owner in owners {
+      invariant has_same_bones(hall, @puzzle.museum) and is_rebuilt_to(hall, owners, at, id)
 
       if hall.crate[id].part != part { continue }
       spec before = hall
-      proof next_bone_fits(hall, @puzzle.species, @puzzle.owners, id)
+      proof next_bone_fits(hall, @puzzle.species, owners, id)
       apply(edit hall, :attach(id, :stand(owner)))
       proof others_stay(before, hall, id)
     }
   }
 
-  proof puzzle.restoration_is_restored(@puzzle.species, hall, @puzzle.owners)
+  proof puzzle.restoration_is_restored(@puzzle.species, hall, owners)
   hall
 }
 

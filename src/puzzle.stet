@@ -6,6 +6,7 @@ import ./anatomy { BoneId, Part }
 import ./dig { BeastCount, Dig, pick }
 import ./museum { Museum, Place, Stand }
 import ./notes { Note, Species, permits }
+import ./pairs { Pair }
 import ./rivals { Placement }
 import ./verdict { Verdict }
 

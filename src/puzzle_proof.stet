@@ -38,6 +38,15 @@ pub proof fn restored_has_right_heads(puzzle: Puzzle) {
   }
 }
 
+// Nobody wins with a pair that's ruled out.
+pub proof fn restored_has_no_ruled_out_pair(species: [Species], mounted: Museum, pair: Pair) {
+  require mounted.stand_count == species.size and is_restored(species, mounted)
+  require rivals.is_ruled_out(mounted.crate, species, pair)
+  claim mounted.stand_under(pair.bone) != pair.stand
+
+  solved_is_restoration(species, mounted, wearers(mounted))
+}
+
 proof fn solved_is_restoration(species: [Species], mounted: Museum, worn_by: [Stand]) {
   require mounted.stand_count == species.size and worn_by.size == mounted.crate.size
   require every id, stand in worn_by { mounted.stand_under(id) == stand and stand < species.size }
