@@ -126,8 +126,6 @@ pub fn find_restoration(
       completes(crate, options, needs, owners)
     }
   } by {
-    prove every id, stand in owners { not ruled_out.has(Pair { bone: id, stand }) }
-    prove every id, stand in owners { offers(options, id, stand) }
     restoration_completes(crate, species, options, needs, owners)
   }
 

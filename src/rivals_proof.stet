@@ -109,10 +109,6 @@ proof fn solution_is_restoration(
   claim is_restoration(crate, species, owners)
 
   prove every each in found { chooses(owners, each) }
-  prove every stand in 0..species.size, part: Part { has_part(crate, owners, stand, part) }
-  prove every a in 0..crate.size, b in 0..crate.size {
-    if a != b and owners[a] == owners[b] { belong_together(crate[a], crate[b]) }
-  }
 
   prove every stand in 0..species.size, id in 0..crate.size {
     if owners[id] == stand {
@@ -134,9 +130,6 @@ proof fn suits_least_size(crate: [Bone], species: [Species], found: [Placement],
   claim verdict.suits(species[one.stand], crate[one.bone], least_size(found, one.stand))
 
   if species[one.stand].measure(one.bone, crate[one.bone]) is some(measurement) {
-    range = measurement.sizes()
-    prove one.sizes == range
-    prove range.smallest <= least_size(found, one.stand) <= range.largest
     prove sizes.agrees(measurement, least_size(found, one.stand))
   }
 }

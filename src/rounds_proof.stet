@@ -55,10 +55,4 @@ proof fn one_more_round(
   prove every (pair, reason) in found { is_ruled_out(crate, species, pair) } by {
     reasons.reason_suffices(crate, species, pair, reason)
   }
-
-  prove every pair: Pair {
-    if before.has(pair) {
-      after.get(pair) is some(ruling) and ruling.round < round and before.get(pair) == ruling
-    }
-  }
 }
