@@ -96,7 +96,7 @@ pub fn ruled_out(crate: [Bone], species: [Species], pair: Pair, reason: Reason) 
 
 fn obstacle_text(crate: [Bone], pair: Pair, id: BoneId, obstacle: Obstacle) -> Text {
   capitalized(match obstacle {
-    :size(own, other) => "{bone_name(crate, id)} implies a body of {range_text(other)} cm, "
+    :size(own, other) => "{bone_name(crate, id)} implies {range_text(other)} cm, "
       + "but {bone_name(crate, pair.bone)} implies {range_text(own)} cm."
     :stain => stain_clash(crate, id, pair.bone)
     :joint(hanging, holder) => misfit(crate, hanging, holder)

@@ -363,8 +363,11 @@ fn Game.ending(self) -> List<Text> {
 
 fn help() -> List<Text> {
   rows: List<List<Text>> = Verb.all.map(verb => ["  {verb.usage}", verb.purpose])
-  limbs = paragraph("Name a bone by its number. A limb is a bone with all that hangs from it.")
-  wording.spaced([paragraph(rules), limbs + wording.columns(rows)])
+  terms = paragraph(
+    "Name a bone by its number. A limb is a bone with all that hangs from it. "
+      + "A pair is a bone and a skeleton, and is ruled out if you can't win with it."
+  )
+  wording.spaced([paragraph(rules), terms + wording.columns(rows)])
 }
 
 fn Game.mistake_text(self, mistake: Mistake) -> Text {

@@ -323,9 +323,9 @@ test "why accounts for each possible partner, whatever was moved or struck" {
 
   expect game.ask("why 9 C")
     == "Spiny skull 9 is ruled out of C. No spine can partner it there: "
-      + "* Spine 1 implies a body of 412-478 cm, but spiny skull 9 implies 274-325 cm. "
-      + "* Spine 2 implies a body of 370-429 cm, but spiny skull 9 implies 274-325 cm. "
-      + "* Spine 3 implies a body of 375-435 cm, but spiny skull 9 implies 274-325 cm."
+      + "* Spine 1 implies 412-478 cm, but spiny skull 9 implies 274-325 cm. "
+      + "* Spine 2 implies 370-429 cm, but spiny skull 9 implies 274-325 cm. "
+      + "* Spine 3 implies 375-435 cm, but spiny skull 9 implies 274-325 cm."
   expect game.ask("why 9 B")
     == "Spiny skull 9 is ruled out of B. No neck can partner it there: "
       + "* Neck 4 lay in the ochre sand and spiny skull 9 lay in the black shale, "

@@ -102,7 +102,7 @@ fn account(
   other: SeenBone,
 ) -> Text? {
   if not referee.have_a_common_size(seen, species, bone, other) {
-    return "{other.name} implies a body of {implied(species, other)} cm, "
+    return "{other.name} implies {implied(species, other)} cm, "
       + "but {bone.name} implies {implied(species, bone)} cm."
   }
 
