@@ -37,7 +37,23 @@ can pass while it wears a bone that another one needs.
 | `attach 4 to B`, `attach 7 to 4` | put a limb on a skeleton, or on a bone |
 | `measure skull` | see the size that each skull would imply on each species |
 | `look`, `look A`, `notes` | see the skeletons or the field notes again |
-| `undo`, `hint`, `help`, `quit` | |
+| `sheet` | see your sheet, which has each bone's skeletons, with a dot for a pair that's struck |
+| `strike 9 C`, `unstrike 9 C` | strike a pair on the sheet, rightly or wrongly, or restore it |
+| `why 9 C` | learn why a pair is ruled out, or that the evidence allows it |
+| `hint`, `hint all` | have the next pair struck and explained, or the rest of its round struck. Both take back a wrong strike first |
+| `peek` | see an old photograph, which gives the owner of one misplaced bone |
+| `undo`, `help`, `quit` | |
+
+A pair is a bone and a skeleton. It's ruled out when no winning arrangement has that bone on that
+skeleton. Pairs are ruled out in rounds, each of which builds on the earlier ones. Here is `why 9 B`:
+
+    Spiny skull 9 is ruled out of B. No neck can partner it there:
+      * Neck 4 lay in the ochre sand and spiny skull 9 lay in the black shale, and
+        those layers don't touch.
+      * Neck 5 is already ruled out of B.
+      * Spiny skull 9 has a ball joint, and won't fit the hinge socket of neck 6.
+
+The ending says how many times you asked for help, by `why`, `hint` or `peek`.
 
 ## What's proved
 Puzzles:
@@ -67,21 +83,38 @@ Verdicts:
 - The ending comes exactly when every skeleton passes and no bone is left over. Nobody reaches it with
   a wrong head. No line ends the game in any other way but `quit`.
 
+The sheet, reasons and hints:
+- `why` and `hint` find a pair ruled out exactly when no winning arrangement has it. That answer and
+  its reason come from the bones and the notes alone.
+- Every reason is true. A note that's quoted is in the notes, and the bone goes against it. A bone
+  without a partner has every bone of that part accounted for, by a real clash of sizes (with the right
+  ranges), stains or joints, or as ruled out. The bones or skeletons that are named as lost are just
+  all the others.
+- Each pair that a reason rests on was ruled out in an earlier round, so reasons never lead in a circle.
+- `strike` and `unstrike` change just that pair. A hint strikes only pairs that are ruled out, unstrikes
+  only those that aren't, and changes the sheet unless it's already exactly right. No other line changes
+  the sheet.
+- Each accepted `why`, `hint`, `hint all` and `peek` adds one to the count of requests for help, and no
+  other line changes it. Neither that count nor the sheet affects which moves are accepted, or a win.
+
 That a puzzle begins with a wrong head, and so isn't already won, is checked each time that one is made.
 
 The proofs begin once a line has been read as a command, and stop before anything is put into words.
 They're about puzzles and answers that do get made, and don't rule out a crash or a long wait while a
-puzzle is made or printed. The claims state the rules for joints, notes and sizes in their own terms,
-apart from the code. They take the order of the layers from its table, and by a size they mean a whole
-number of centimeters.
+puzzle is made, reasoned about or printed. The claims state the rules for joints, notes and sizes in
+their own terms, apart from the code. They take the order of the layers from its table, and by a size
+they mean a whole number of centimeters.
 
 ## What's only tested
-- That a puzzle does get made, and promptly. Only a sample of the seeds is tried.
+- That a puzzle and its reasons do get made, and promptly. Only a sample of the seeds is tried.
 - Which command a line is read as, and that main passes on each line and prints each answer.
 - All that's printed. The tests read generated puzzles of every size back from the screen, and check
   that each note, joint, length and stain is there. From those alone they work out each implied size,
   verdict and `measure` table again, find that each skull has one owner, and win the game.
-- Hints, and that following them wins. The reasons that are given for a refusal.
+- Which round a pair is in, which of its true reasons is given, and which pairs a hint picks. A model
+  works these out again from the screen, along with the words of every answer to `why`.
+- The rows of the sheet, and the ending's last line.
+- The photographs, and that following them wins. The reasons that are given for a refusal.
 - The exit codes, and the width of the lines.
 - Which notes a puzzle begins with, that a later one rules out a real rival, and that they stop once
   the skulls are settled.
