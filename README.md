@@ -84,8 +84,7 @@ Verdicts:
   a wrong head. No line ends the game in any other way but `quit`.
 
 The sheet, reasons and hints:
-- `why` and `hint` find a pair ruled out exactly when no winning arrangement has it. That answer and
-  its reason come from the bones and the notes alone.
+- `why` and `hint` find a pair ruled out exactly when no winning arrangement has it.
 - Every reason is true. A note that's quoted is in the notes, and the bone goes against it. A bone
   without a partner has every bone of that part accounted for, by a real clash of sizes (with the right
   ranges), stains or joints, or as ruled out. The bones or skeletons that are named as lost are just
@@ -113,6 +112,7 @@ they mean a whole number of centimeters.
   verdict and `measure` table again, find that each skull has one owner, and win the game.
 - Which round a pair is in, which of its true reasons is given, and which pairs a hint picks. A model
   works these out again from the screen, along with the words of every answer to `why`.
+- That moves and strikes don't change which reason is given.
 - The rows of the sheet, and the ending's last line.
 - The photographs, and that following them wins. The reasons that are given for a refusal.
 - The exit codes, and the width of the lines.
