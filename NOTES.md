@@ -1,7 +1,12 @@
 # Notes
 
 ## Open questions about the spec
-None.
+A sheet can ask `mount` for what rule 2 forbids. It keeps rule 2, and follows the rest of the sheet.
+Should it refuse such a sheet instead, or say what it left out? Today:
+- A bone whose joint doesn't fit what would hold it goes to the bench, as if it had nothing to hang
+  from. It takes no other bone's place. This can happen with no wrong strike, on an unfinished sheet.
+- If several bones of one part have just the same letter, and fit there, the one that's already on that
+  skeleton stays. If none is, the lowest number goes on. The others go to the bench.
 
 ## Rules that must always hold
 1. No move loses a bone or copies one, and I can't win with a bone left over.
@@ -16,7 +21,11 @@ None.
 10. I'm told that a pair (a bone and a skeleton) is ruled out exactly when no winning arrangement has
     it.
 11. Every reason is true, and asking why about the pairs that it rests on never leads in a circle.
-12. No strike or request for help moves a bone, counts as a move, or stops a move or a win.
+12. No strike or request for help moves a bone, counts as a move, or stops a move or a win. The
+    sheet decides only what `mount` does, and so whether that would change anything.
+13. After a `mount`, no bone is on a skeleton that I've struck for it.
+14. `mount` goes by my sheet and the hall, never by the answer, and leaves the sheet as it was.
+15. One `undo` brings back the hall exactly as it was before a `mount`.
 
 ## Other rules that a player would notice
 - Body sizes are whole centimeters, so two bones that agree only at 466⅔ cm clash.
@@ -31,6 +40,14 @@ None.
 - `attach` also takes a limb straight from another skeleton, and `swap` takes one from the bench.
 - The sheet begins with no pair struck. `strike` and `unstrike` print that part's row without comment,
   right or wrong, and are refused if they would change nothing.
+- `mount` places each bone for itself, without its limb, by the letters that it has left:
+  - With one letter, it goes on that skeleton, from wherever it is. With none, it goes to the bench.
+  - With several, it stays where it is. But it leaves its skeleton for the bench if that pair is
+    struck, or a bone with just that letter takes its place.
+  - Whatever its letters, it goes to the bench if it's left with nothing to hang from.
+- After a `mount`, every bone on the bench lies loose, even if taking a limb apart is all that it does.
+- `mount` is one move, and no request for help. It follows a wrong strike without comment, and is refused
+  if it would change nothing. It takes no other word, not even the "to" or "with" that others ignore.
 - Pairs are ruled out in rounds, which neither moves nor strikes affect. Each round finds all that it
   can from the evidence and earlier rounds alone. A pair's reason is the first that holds in its round:
   1. The bone goes against a field note.
