@@ -55,6 +55,11 @@ pub fn Museum.new(take crate: List<Bone>, stand_count: Size) -> Museum {
   Museum { crate: Frozen.of(crate), stand_count, places }
 }
 
+// Returns the same hall with every bone loose on the bench.
+pub fn Museum.emptied(self) -> Museum {
+  Museum { ..self, places: List.filled(@crate.size, Place.bench) }
+}
+
 pub fn Museum.occupant(self, place: Place, part: Part) -> BoneId? {
   for id, each in @places {
     if each == place and @crate[id].part == part { return id }
