@@ -9,7 +9,7 @@ pub type Reach = limb | alone
 
 pub type Target = stand(Stand) | bone(BoneId)
 
-pub type Move = swap(BoneId, BoneId, Reach) | detach(BoneId, Reach) | attach(BoneId, Target)
+pub type Move = swap(BoneId, BoneId, Reach) | detach(BoneId, Reach) | attach(BoneId, Target) | mount
 
 pub type Command =
   | move(Move)
@@ -32,6 +32,7 @@ pub table Verb | usage: Str         | purpose: Str {
   swap         | "swap 7 8 [alone]" | "exchange two limbs, or just those two bones"
   detach       | "detach 7 [alone]" | "put a limb on the bench, or just that bone"
   attach       | "attach 7 to A|4"  | "put a limb on skeleton A, or on bone 4"
+  mount        | "mount"            | "make the hall follow your sheet"
   undo         | "undo"             | "take back a move"
   look         | "look [A]"         | "show every skeleton, or one"
   measure      | "measure skull|7"  | "see the size each skull implies on each species"
@@ -52,6 +53,7 @@ pub spec fn is_within(move: Move, museum: Museum) -> Bool {
     :swap(a, b, _) | :attach(a, :bone(b)) => a < museum.crate.size and b < museum.crate.size
     :detach(id, _) => id < museum.crate.size
     :attach(id, :stand(onto)) => id < museum.crate.size and onto < museum.stand_count
+    :mount => true
   }
 }
 
@@ -72,6 +74,7 @@ pub fn parse(line: Str, museum: Museum) -> Command? {
     (:detach, [id]) => :move(:detach(bone(id, museum), :limb))
     (:detach, [id, "alone"]) => :move(:detach(bone(id, museum), :alone))
     (:attach, [id, onto]) => :move(:attach(bone(id, museum), target(onto, museum)))
+    (:mount, _) if words.size == 1 => :move(:mount)
     (:look, []) => :look(none)
     (:look, [letter]) => :look(stand(letter, museum))
     (:measure, [what]) => :measure(part(what, museum))

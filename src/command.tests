@@ -10,6 +10,7 @@ test "moves are read in any case, with or without their small words" {
   expect typed("detach 3 alone") == :move(:detach(2, :alone))
   expect typed("attach 5 to B") == :move(:attach(4, :stand(1)))
   expect typed("attach 5 3") == :move(:attach(4, :bone(2)))
+  expect typed(" Mount ") == :move(:mount)
   expect typed("look a") == :look(0) and typed("look") == :look(none)
   expect typed(" ") is none
 }
@@ -27,6 +28,7 @@ test "other mistakes say which command was meant" {
   expect typed("dance") fails :unknown_command
   expect typed("swap 1") fails :usage(:swap)
   expect typed("detach 1 2") fails :usage(:detach)
+  expect typed("mount {each("A", "9", "all", "to", "with")}") fails :usage(:mount)
   expect typed("why 9") fails :usage(:why)
   expect typed("hint 9") fails :usage(:hint)
   expect typed("peek all") fails :usage(:peek)

@@ -5,6 +5,7 @@ import ./anatomy { Bone, BoneId, Part }
 import ./command { Command, Mistake, Move, Verb }
 import ./explain
 import ./hints { Extent }
+import ./mounting
 import ./museum { Museum, Place, Refusal, Stand }
 import ./notebook
 import ./notes { Species }
@@ -55,8 +56,8 @@ spec fn Game.is_marked_rightly(self, pair: Pair) -> Bool {
 
 // A legal move is made and counted. Any other changes nothing.
 spec fn has_played(before: Game, move: Move, after: Game) -> Bool {
-  if is_legal(move, before.puzzle.museum) {
-    leads_to(move, before.puzzle.museum, after.puzzle.museum)
+  if is_legal(move, before.puzzle.museum, before.struck) {
+    leads_to(move, before.puzzle.museum, before.struck, after.puzzle.museum)
       and after.history == before.history + [before.puzzle.museum]
   } else {
     identical(after, before)
@@ -180,7 +181,7 @@ fn Game.play(edit self, move: Move) -> List<Text> {
   claim @is_over == (old @is_over or @is_won())
 
   before = copy @puzzle.museum
-  apply(edit @puzzle.museum, move) catch e {
+  apply(edit @puzzle.museum, move, @struck) catch e {
     return paragraph(match e {
       Refusal(refusal) => refusal_text(before.crate, refusal)
       NoHolder(missing) => no_holder_text(before.crate, missing)
@@ -194,7 +195,7 @@ fn Game.play(edit self, move: Move) -> List<Text> {
   @show_changes(before) + [""] + @ending()
 }
 
-spec fn is_legal(move: Move, hall: Museum) -> Bool {
+spec fn is_legal(move: Move, hall: Museum, struck: Set<Pair>) -> Bool {
   match move {
     :swap(a, b, :limb) => hall.can_swap_limbs(a, b)
     :swap(a, b, :alone) => hall.can_swap_bones(a, b)
@@ -204,11 +205,12 @@ spec fn is_legal(move: Move, hall: Museum) -> Bool {
     :attach(id, :stand(stand)) => hall.crate.get(id) is some(bone) and any place: Place {
       hall.is_place_for(bone.part, stand, place) and hall.can_move_limb(id, place)
     }
+    :mount => not mounting.follows_sheet(hall, struck, hall)
   }
 }
 
 // Every bone is where the move puts it.
-spec fn leads_to(move: Move, before: Museum, after: Museum) -> Bool {
+spec fn leads_to(move: Move, before: Museum, struck: Set<Pair>, after: Museum) -> Bool {
   every each, now in after.places {
     match move {
       :swap(a, b, :limb) => now == before.after_swap_limbs(a, b, each)
@@ -221,16 +223,17 @@ spec fn leads_to(move: Move, before: Museum, after: Museum) -> Bool {
       } else {
         now == before.places.get(each)
       }
+      :mount => mounting.is_placed_by_sheet(before, struck, after, each)
     }
   }
 }
 
-fn apply(edit mounted: Museum, move: Move) {
+fn apply(edit mounted: Museum, move: Move, struck: Set<Pair>) {
   proved require command.is_within(move, mounted)
   claim never panics
-  claim succeeds == is_legal(move, old mounted)
+  claim succeeds == is_legal(move, old mounted, struck)
   claim if succeeds {
-    leads_to(move, old mounted, mounted)
+    leads_to(move, old mounted, struck, mounted)
   } else {
     identical(mounted, old mounted)
   }
@@ -251,6 +254,7 @@ fn apply(edit mounted: Museum, move: Move) {
         else fail NoHolder { bone: id, stand }
       mounted.move_limb(id, place)
     }
+    :mount => mounting.mount(edit mounted, struck)
   }
 }
 

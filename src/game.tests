@@ -284,7 +284,7 @@ test "help gives the rules and every command" {
   lines = game.respond("help")
   expect lines[0].starts_with("A skeleton passes when")
   expect lines.filter(line => line.starts_with("  ")).map(line => screen.words(line)[0]).join(" ")
-    == "swap detach attach undo look measure notes sheet strike unstrike why hint peek help quit"
+    == "swap detach attach mount undo look measure notes sheet strike unstrike why hint peek help quit"
 }
 
 fn seeded(seed: u32, count: BeastCount = 3) -> Game { Game(puzzle.generate(seed, count)) }
@@ -498,5 +498,116 @@ test "hints follow the rounds, whatever is moved or struck" (seed: u32, count: B
     }
 
     expect game.struck == by_hand.struck
+  }
+}
+
+fn Game.type_all(edit self, lines: [Str]) {
+  for line in lines { _ = @respond(line) }
+}
+
+fn after_rounds(rounds: Int, count: BeastCount = 3) -> Game {
+  var game = seeded(5, count)
+  for _ in 0..rounds { _ = game.respond("hint all") }
+  game
+}
+
+// Returns the numbers of the bones that lie on the bench and hang from nothing.
+fn Game.loose(edit self) -> List<Int> {
+  @seen().bones.filter(bone => bone.letter is none and bone.holder is none).map(bone => bone.number)
+}
+
+// Says where each bone is that isn't as it was when seed 5 began, as in "9 loose, 13 on B from 10".
+fn Game.changes(edit self) -> Text {
+  var fresh = seeded(5), changed = List<Text>()
+  opening = fresh.seen()
+  for at, bone in @seen().bones {
+    if (bone.letter, bone.holder) == (opening.bones[at].letter, opening.bones[at].holder) {
+      continue
+    }
+
+    changed.push(match bone.holder {
+      some(holder) => "{bone.number} on {bone.letter else "the bench"} from {holder}"
+      none => "{bone.number} {bone.letter.map(letter => "on {letter}") else "loose"}"
+    })
+  }
+
+  changed.join(", ")
+}
+
+test "mounting a finished sheet wins in one move, and isn't a request for help" {
+  var game = after_rounds(5)
+  expect game.say("mount").ends_with("You restored the hall in 1 move. You asked for help 5 times.")
+  expect game.is_over
+}
+
+test "mounting an unfinished sheet leaves the doubtful bones on the bench" {
+  var game = after_rounds(4)
+  expect game.say("mount").ends_with("A ✗   B ✓   C ✓") and game.loose() == [5, 9]
+  _ = game.respond("attach 5 to A")
+  expect game.say("attach 9 to A").contains("You restored the hall in 3 moves.")
+}
+
+test "a mount that would change nothing is refused, and undo leaves its sheet alone" {
+  var game = seeded(5)
+  expect game.say("mount") == "That wouldn't change anything."
+  expect game.say("mount A") == "Type \"mount\" to make the hall follow your sheet."
+  expect game == seeded(5)
+
+  _ = game.respond("strike 9 C")
+  before = copy game
+  expect game.say("mount A").starts_with("Type \"mount\"") and game == before
+  _ = game.respond("mount")
+  expect game.changes() == "9 loose"
+  expect game.say("mount") == "That wouldn't change anything."
+  _ = game.respond("undo")
+  expect game == before and game.changes() == "" and game.struck_names() == ["9 C"]
+}
+
+test "mount puts a bone on its last skeleton, or on the bench if it has none" {
+  var game = seeded(5)
+  game.type_all(["strike 24 B", "strike 24 C"])
+  expect game.say("mount").contains("It has no tail.")
+  expect game.changes() == "23 loose, 24 on A from 2"
+
+  game = seeded(5)
+  game.type_all(["strike 24 B", "strike 24 C", "strike 24 A", "mount"])
+  expect game.changes() == "24 loose"
+}
+
+test "mount exchanges two arms without their claws, and says nothing of wrong strikes" {
+  var game = seeded(5), by_hand = seeded(5)
+  game.type_all(["strike 10 A", "strike 10 C", "strike 11 A", "strike 11 B"])
+  answer = game.respond("mount")
+  expect game.changes() == "10 on B from 3, 11 on C from 1, 13 on B from 10, 14 on C from 11"
+  expect answer == by_hand.respond("swap 10 11 alone")
+  expect answer.filter(line => line.contains("length")).map(line => line[..1]) == ["B", "C"]
+}
+
+test "mount puts a bone on the bench if it has nothing to hang from" {
+  var game = seeded(5)
+  game.type_all(["strike 5 C", "strike 9 A", "strike 9 B", "mount"])
+  expect game.changes() == "5 loose, 9 loose"
+}
+
+test "mount takes a bone from the bench without its limb, and undo joins them again" {
+  var game = seeded(5)
+  game.type_all(["detach 17", "strike 17 A", "strike 17 B", "mount"])
+  expect game.changes() == "21 loose"
+  _ = game.respond("undo")
+  expect game.changes() == "17 loose, 21 on the bench from 17"
+}
+
+test "mount follows a finished sheet that leaves some bones several letters" {
+  var game = after_rounds(13, 6)
+  expect game.say("mount").ends_with("A ✓   B ✗   C ✓   D ✗   E ✗   F ✓")
+  expect game.loose() == [22, 25, 39, 42, 43]
+  bones = game.seen().bones
+  for (letter, numbers) in [
+    ("B", "5 7 15 24 30 36 46"),
+    ("D", "2 10 14 33 40 48"),
+    ("E", "4 11 13 19 29 34"),
+  ] {
+    expect bones.filter(bone => bone.letter == letter).map(bone => "{bone.number}").join(" ")
+      == numbers
   }
 }

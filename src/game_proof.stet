@@ -27,7 +27,7 @@ fn Game.hall_for(self, owners: [Stand]) -> Museum {
       if hall.crate[id].part != part { continue }
       spec before = hall
       proof next_bone_fits(hall, @puzzle.species, owners, id)
-      apply(edit hall, :attach(id, :stand(owner)))
+      apply(edit hall, :attach(id, :stand(owner)), Set())
       proof others_stay(before, hall, id)
     }
   }
@@ -42,7 +42,7 @@ fn clear_stands(edit hall: Museum) {
     and every place in hall.places { place == :bench }
 
   for id in 0..hall.crate.size {
-    if hall.places[id] != :bench { apply(edit hall, :detach(id, :limb)) }
+    if hall.places[id] != :bench { apply(edit hall, :detach(id, :limb), Set()) }
   }
 }
 
@@ -61,7 +61,7 @@ spec fn is_rebuilt_to(hall: Museum, owners: [Stand], part: Int, next: Int) -> Bo
 proof fn next_bone_fits(hall: Museum, species: [Species], owners: [Stand], id: BoneId) {
   require hall.stand_count == species.size and is_restoration(hall.crate, species, owners)
   require id < hall.crate.size and is_rebuilt_to(hall, owners, Int(hall.crate[id].part), id)
-  claim is_legal(:attach(id, :stand(owners[id])), hall)
+  claim is_legal(:attach(id, :stand(owners[id])), hall, Set())
 
   (part, owner) = (hall.crate[id].part, owners[id])
   if part.parent is some(parent) {
