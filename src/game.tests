@@ -1,6 +1,7 @@
 import random { Rng }
 import ./anatomy { Stain }
 import ./dig { BeastCount }
+import ./mounter { Spot }
 import ./reasoner { SeenPair }
 import ./referee
 import ./samples { swapped_heads }
@@ -610,4 +611,58 @@ test "mount follows a finished sheet that leaves some bones several letters" {
     expect bones.filter(bone => bone.letter == letter).map(bone => "{bone.number}").join(" ")
       == numbers
   }
+}
+
+// Leaves a few bones one letter, rightly or wrongly, and strikes or restores some other pairs.
+fn Game.scribble(edit self, edit rng: Rng, beast_count: Int) {
+  while rng.chance(0.85) {
+    (number, kept) = (rng.between(1, 8 * beast_count), rng.below(beast_count))
+    is_thorough = rng.chance(0.6)
+    for stand in 0..beast_count {
+      is_struck = if is_thorough { stand != kept } else { rng.chance(0.4) }
+      _ = @respond("{if is_struck { "strike" } else { "unstrike" }} {number} {stand_letter(stand)}")
+    }
+  }
+}
+
+test "mount follows the printed sheet, whatever is moved or struck" (seed: u32, count: BeastCount) {
+  var game = seeded(seed, count), rng = random.new(seed)
+  for _ in 0..rng.below(6) { _ = game.respond("hint all") }
+  for _ in 0..4 {
+    for _ in 0..rng.below(5) { _ = game.respond(random_move(edit rng, count)) }
+    game.scribble(edit rng, count)
+    if game.is_over { break }
+
+    (before, sheet) = (game.seen(), game.respond("sheet"))
+    (unmounted, expected) = (copy game, mounter.spots(before, sheet))
+    answer = game.say("mount")
+    is_refused = spots_on(before) == expected
+    expect spots_on(game.seen()) == expected and game.respond("sheet") == sheet
+    expect (answer == "That wouldn't change anything.") == is_refused
+    expect game.history.size == unmounted.history.size + if is_refused { 0 } else { 1 }
+    if is_refused or game.is_over { continue }
+
+    expect game.say("mount") == "That wouldn't change anything."
+    var undone = copy game
+    _ = undone.respond("undo")
+    expect undone == unmounted
+    if rng.chance(0.7) { game = undone }
+  }
+}
+
+fn spots_on(seen: Screen) -> List<Spot> {
+  seen.bones.map(bone => Spot { letter: bone.letter, holder: bone.holder })
+}
+
+test "a sheet that leaves each bone just its owner wins, whatever was moved" (
+  seed: u32,
+  count: BeastCount,
+) {
+  var game = seeded(seed, count), rng = random.new(seed)
+  for pair in pairs.all(8 * count, count) {
+    if game.puzzle.owners[pair.bone] != pair.stand { _ = game.respond("strike {pair_name(pair)}") }
+  }
+
+  for _ in 0..12 { _ = game.respond(random_move(edit rng, count)) }
+  if not game.is_over { expect game.say("mount").contains("You restored the hall") }
 }

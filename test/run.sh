@@ -63,3 +63,11 @@ for seed in 5 227 1621; do
   grep -q 'Nothing more can be ruled out' out
   if sed '1,/^Skeletons:/d' out | grep '.\{81\}'; then exit 1; fi
 done
+
+# With six beasts, a finished sheet is mounted and taken back thousands of times, promptly.
+{
+  yes 'hint all' | head -n 13
+  yes "$(printf 'mount\nmount\nundo')" | head -n 6000
+} | timeout 60 "$PROGRAM" --beasts 6 --seed 5 > out
+[ "$(grep -c '^On the bench' out)" = 2000 ]
+[ "$(grep -c "That wouldn't change anything" out)" = 2000 ]
