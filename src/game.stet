@@ -6,7 +6,7 @@ import ./command { Command, Mistake, Move, Verb }
 import ./explain
 import ./hints { Extent }
 import ./mounting
-import ./museum { Museum, Place, Refusal, Stand }
+import ./museum { Museum, Place, Refusal, Stand, has_same_bones }
 import ./notebook
 import ./notes { Species }
 import ./outline
@@ -38,10 +38,6 @@ pub type Game {
       and has_same_bones(@puzzle.museum, old @puzzle.museum)
   }
 
-spec fn has_same_bones(a: Museum, b: Museum) -> Bool {
-  identical(a.crate, b.crate) and a.stand_count == b.stand_count
-}
-
 spec fn Game.is_won(self) -> Bool { is_restored(@puzzle.species, @puzzle.museum) }
 
 spec fn Game.is_on_sheet(self, pair: Pair) -> Bool {
@@ -54,11 +50,16 @@ spec fn Game.is_marked_rightly(self, pair: Pair) -> Bool {
     == (@is_on_sheet(pair) and is_ruled_out(@puzzle.museum.crate, @puzzle.species, pair))
 }
 
+spec fn has_same_sheet_and_help(before: Game, after: Game) -> Bool {
+  identical(after.struck, before.struck) and after.help_count == before.help_count
+}
+
 // A legal move is made and counted. Any other changes nothing.
 spec fn has_played(before: Game, move: Move, after: Game) -> Bool {
   if is_legal(move, before.puzzle.museum, before.struck) {
     leads_to(move, before.puzzle.museum, before.struck, after.puzzle.museum)
       and after.history == before.history + [before.puzzle.museum]
+      and has_same_sheet_and_help(before, after)
   } else {
     identical(after, before)
   }
@@ -70,6 +71,7 @@ spec fn has_undone(before: Game, after: Game) -> Bool {
     identical(after, before)
   } else {
     before.history == after.history + [after.puzzle.museum]
+      and has_same_sheet_and_help(before, after)
   }
 }
 
@@ -138,6 +140,11 @@ pub fn Game.respond(edit self, line: Str) -> List<Text> {
       some(:quit) => identical(self, Game { ..old self, is_over: true })
       else => identical(self, old self)
     }
+  }
+
+  // After a mount, no bone is on a skeleton that's struck for it.
+  claim if parsed returns some(:move(:mount)) {
+    every pair in @struck { @puzzle.museum.stand_under(pair.bone) != pair.stand }
   }
 
   // The game ends when the hall is restored or the player quits, and at no other time.

@@ -1,10 +1,12 @@
 // Makes the hall follow the player's sheet. Nothing here is given the notes or the true owners.
-import ./anatomy { BoneId }
-import ./museum { Museum, Place, Refusal, Stand }
+part mounting_proof
+
+import ./anatomy { BoneId, Part }
+import ./museum { Museum, Place, Refusal, Stand, has_same_bones }
 import ./pairs { Pair }
 
 // A bone's bid for its place on a skeleton. Of two bids for one place, the lower wins.
-data Bid { has_other_letters: Bool, is_newcomer: Bool, bone: BoneId, stand: Stand }
+data Bid { part: Int, has_other_letters: Bool, is_newcomer: Bool, bone: BoneId, stand: Stand }
 
 Bid is Ordered
 
@@ -61,31 +63,109 @@ pub fn mount(edit hall: Museum, struck: Set<Pair>) {
   claim fails == follows_sheet(old hall, struck, old hall)
   claim if succeeds { follows_sheet(old hall, struck, hall) } else { identical(hall, old hall) }
 
-  var mounted = hall.emptied()
+  // No bone is left on a skeleton that's struck for it, even if the mount is refused.
+  claim every pair in struck { hall.stand_under(pair.bone) != pair.stand }
 
-  // Each part comes after the one that it hangs from, so a bone's holder is settled before it is.
-  for bid in bids(hall, struck).sorted_by(bid => (Int(hall.crate[bid.bone].part), bid)) {
-    place = mounted.place_for(hall.crate[bid.bone].part, bid.stand) else continue
-
-    // A bone stays on the bench if it doesn't fit, or a better bid has taken the place.
-    mounted.move_limb(bid.bone, place) catch _ {}
+  // A bone that the sheet leaves in doubt is never put on a skeleton that it wasn't on.
+  claim every id in 0..hall.crate.size, other in 0..hall.stand_count {
+    if hall.stand_under(id) is some(stand) and (old hall).stand_under(id) != stand {
+      other == stand or struck.has(Pair { bone: id, stand: other })
+    }
   }
 
+  mounted = mounted_by_sheet(hall, struck)
+  proof only_one_hall_follows(hall, struck, hall, mounted)
   if mounted.places == hall.places { fail Refusal.nothing_to_do }
   hall = mounted
 }
 
+fn mounted_by_sheet(hall: Museum, struck: Set<Pair>) -> Museum {
+  claim has_same_bones(result, hall) and follows_sheet(hall, struck, result)
+  claim never panics
+  claim terminates
+
+  var mounted = hall.emptied()
+  queue = bids(hall, struck)
+  for at, bid in queue {
+    invariant has_same_bones(mounted, hall) and has_met(hall, struck, mounted, queue, at)
+
+    spec earlier = mounted
+
+    // A bone stays on the bench if it doesn't fit, or a better bid has taken the place.
+    if mounted.place_for(hall.crate[bid.bone].part, bid.stand) is some(place) {
+      mounted.move_limb(bid.bone, place) catch _ {}
+    }
+
+    proof one_more_bid(hall, struck, earlier, mounted, queue, at)
+  }
+
+  mounted
+}
+
+// Each part comes after the one that it hangs from, so a bone's holder is settled before it is.
 fn bids(hall: Museum, struck: Set<Pair>) -> List<Bid> {
-  List.filled_by(hall.crate.size, id => BoneId(id)).filter_map(bone => bid_of(hall, struck, bone))
+  claim is_queue(hall, struck, result)
+
+  var found = List<Bid>()
+  for bone in 0..hall.crate.size {
+    invariant every bid in found { is_true_bid(hall, struck, bid) }
+    invariant every id in 0..bone, stand in 0..hall.stand_count {
+      if is_bound_for(hall, struck, id, stand) {
+        any bid in found { bid.bone == id }
+      }
+    }
+
+    if bid_of(hall, struck, bone) is some(bid) { found.push(bid) }
+  }
+
+  found.sort()
+  proof sorted_bids_are_queue(hall, struck, found)
+  found
 }
 
 // Returns none if the bone is bound for the bench.
 fn bid_of(hall: Museum, struck: Set<Pair>, bone: BoneId) -> Bid? {
-  letters = List
-    .filled_by(hall.stand_count, stand => Stand(stand))
-    .filter(stand => not struck.has(Pair { bone, stand }))
-  now = hall.stand_of(bone)
-  stand = if letters is [only] { only } else { try now }
-  if not letters.has(stand) { return none }
-  Bid { has_other_letters: letters.size > 1, is_newcomer: now != stand, bone, stand }
+  require bone < hall.crate.size
+  claim if result is some(bid) {
+    bid.bone == bone and is_true_bid(hall, struck, bid)
+  } else {
+    every stand in 0..hall.stand_count { not is_bound_for(hall, struck, bone, stand) }
+  }
+
+  (only, now) = (only_letter(hall, struck, bone), hall.stand_of(bone))
+  stand = try (only else now)
+  if struck.has(Pair { bone, stand }) { return none }
+  Bid {
+    part: Int(hall.crate[bone].part),
+    has_other_letters: only is none,
+    is_newcomer: now != stand,
+    bone,
+    stand,
+  }
+}
+
+// Returns none if the bone has several letters left, or none.
+fn only_letter(hall: Museum, struck: Set<Pair>, bone: BoneId) -> Stand? {
+  claim if result is some(stand) { has_just(hall, struck, bone, stand) }
+  claim every stand in 0..hall.stand_count {
+    if has_just(hall, struck, bone, stand) { result == stand }
+  } by {
+    prove if has_just(hall, struck, bone, stand) { not struck.has(Pair { bone, stand }) }
+  }
+
+  var only: Stand? = none
+  for stand in 0..hall.stand_count {
+    invariant if only is some(found) { found < stand }
+    invariant every each in 0..stand { struck.has(Pair { bone, stand: each }) == (only != each) }
+
+    if struck.has(Pair { bone, stand }) { continue }
+    if only is some(first) {
+      prove not struck.has(Pair { bone, stand: first })
+      return none
+    }
+
+    only = stand
+  }
+
+  only
 }

@@ -49,6 +49,10 @@ fn can_rest(crate: [Bone], stand_count: Size, bone: Bone, place: Place) -> Bool 
   }
 }
 
+pub spec fn has_same_bones(a: Museum, b: Museum) -> Bool {
+  identical(a.crate, b.crate) and a.stand_count == b.stand_count
+}
+
 // Every bone begins on the bench.
 pub fn Museum.new(take crate: List<Bone>, stand_count: Size) -> Museum {
   places = List.filled(crate.size, Place.bench)
@@ -87,6 +91,7 @@ pub fn Museum.stand_of(self, id: BoneId) -> Stand? {
     invariant place == @places[id]
       or place == @below(@places[id])
       or place == @below(@below(@places[id]))
+    decreases if place is :socket(next) { Int(@crate[next].part) + 1 } else { 0 }
 
     place = @places[holder]
   }
