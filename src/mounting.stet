@@ -108,7 +108,6 @@ fn bids(hall: Museum, struck: Set<Pair>) -> List<Bid> {
 
   var found = List<Bid>()
   for bone in 0..hall.crate.size {
-    invariant every bid in found { is_true_bid(hall, struck, bid) }
     invariant every id in 0..bone, stand in 0..hall.stand_count {
       if is_bound_for(hall, struck, id, stand) {
         any bid in found { bid.bone == id }
@@ -149,8 +148,6 @@ fn only_letter(hall: Museum, struck: Set<Pair>, bone: BoneId) -> Stand? {
   claim if result is some(stand) { has_just(hall, struck, bone, stand) }
   claim every stand in 0..hall.stand_count {
     if has_just(hall, struck, bone, stand) { result == stand }
-  } by {
-    prove if has_just(hall, struck, bone, stand) { not struck.has(Pair { bone, stand }) }
   }
 
   var only: Stand? = none

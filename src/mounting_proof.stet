@@ -68,10 +68,6 @@ proof fn sorted_bids_are_queue(hall: Museum, struck: Set<Pair>, queue: [Bid]) {
   require are_all_bids(hall, struck, queue)
   require every b in 0..queue.size, a in 0..b { queue[a] <= queue[b] }
   claim is_queue(hall, struck, queue)
-
-  prove every b in 0..queue.size, a in 0..b { may_follow(hall, struck, queue[b], queue[a]) } by {
-    if not queue[b].is_newcomer { is_in_its_place(hall, queue[b].bone, queue[b].stand) }
-  }
 }
 
 // The bone is moved to its place on that skeleton, if there is one and it can be.
@@ -236,7 +232,6 @@ proof fn is_mounted_alike(
   prove is_bound_for(hall, struck, id, stand) and is_placed_by_sheet(hall, struck, b, id)
   if b.stand_under(id) is some(other_stand) {
     prove other_stand == stand
-    is_in_its_place(b, id, stand)
   } else {
     // Two bones can't each give way to the other.
     if hall.stand_under(id) == stand { is_in_its_place(hall, id, stand) }
@@ -250,7 +245,6 @@ proof fn is_mounted_alike(
           and gives_way(hall, struck, stand, id, other) {
         prove a.would_hold(place, other) and is_placed_by_sheet(hall, struck, a, other)
         prove a.stand_under(other) is none
-        prove gives_way(hall, struck, stand, other, id)
       }
     }
   }
