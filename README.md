@@ -35,6 +35,7 @@ can pass while it wears a bone that another one needs.
 | `swap 10 11 alone` | exchange just those two bones |
 | `detach 4`, `detach 4 alone` | put a limb on the bench, or put the bone there and drop what hung from it |
 | `attach 4 to B`, `attach 7 to 4` | put a limb on a skeleton, or on a bone |
+| `mount` | make the hall follow your sheet, in one move |
 | `measure skull` | see the size that each skull would imply on each species |
 | `look`, `look A`, `notes` | see the skeletons or the field notes again |
 | `sheet` | see your sheet, which has each bone's skeletons, with a dot for a pair that's struck |
@@ -53,6 +54,12 @@ skeleton. Pairs are ruled out in rounds, each of which builds on the earlier one
       * Neck 5 is already ruled out of B.
       * Spiny skull 9 has a ball joint, and won't fit the hinge socket of neck 6.
 
+`mount` places each bone for itself, without its limb. A bone with one letter left on your sheet goes
+on that skeleton. One with several stays where it is, unless you've struck that pair or a bone with just
+that letter takes its place. Every other bone ends up loose on the bench, and so does one that has
+nothing to hang from, or doesn't fit what would hold it. If two bones could take one place and each has
+just that letter, the one that's already there keeps it, or else the lower number gets it.
+
 The ending says how many times you asked for help, by `why`, `hint` or `peek`.
 
 ## What's proved
@@ -68,6 +75,11 @@ Moves:
 - A detach, attach or swap is accepted exactly when it changes something, and every bone that it moves
   fits a place that's free. A swap also needs two bones of one part. Each move puts the bones where
   the table above says, moves no others, and adds one to the count of moves.
+- `mount` puts every bone where the rules above say, and adds one to the count of moves. It's refused
+  exactly when that would change nothing. Only one hall meets those rules, given the sheet and the hall
+  before, so the answer plays no part.
+- After a `mount`, no bone is on a skeleton that's struck for it. It never puts a bone that has several
+  letters on a skeleton that it wasn't on.
 - Undo brings back the hall and the count from before the last move. No other line changes either of
   them, and nor does a line that's refused.
 
@@ -94,7 +106,8 @@ The sheet, reasons and hints:
   only those that aren't, and changes the sheet unless it's already exactly right. No other line changes
   the sheet.
 - Each accepted `why`, `hint`, `hint all` and `peek` adds one to the count of requests for help, and no
-  other line changes it. Neither that count nor the sheet affects which moves are accepted, or a win.
+  other line changes it. That count affects no move, and the sheet affects no move but `mount`. Neither
+  affects whether a hall wins.
 
 That a puzzle begins with a wrong head, and so isn't already won, is checked each time that one is made.
 
@@ -112,6 +125,8 @@ they mean a whole number of centimeters.
   verdict and `measure` table again, find that each skull has one owner, and win the game.
 - Which round a pair is in, which of its true reasons is given, and which pairs a hint picks. A model
   works these out again from the screen, along with the words of every answer to `why`.
+- That a second `mount` is refused, and that mounting a sheet with just the true owners wins. A model
+  also works out each bone's place again, from the printed hall and sheet.
 - That moves and strikes don't change which reason is given.
 - The rows of the sheet, and the ending's last line.
 - The photographs, and that following them wins. The reasons that are given for a refusal.
