@@ -4,7 +4,7 @@
 A sheet can ask `mount` for what rule 2 forbids. It keeps rule 2, and follows the rest of the sheet.
 Should it refuse such a sheet instead, or say what it left out? Today:
 - A bone whose joint doesn't fit what would hold it goes to the bench, as if it had nothing to hang
-  from. It takes no other bone's place. This can happen with no wrong strike, on an unfinished sheet.
+  from. It takes no other bone's place. This can happen with no wrong strike on the sheet.
 - If several bones of one part have just the same letter, and fit there, the one that's already on that
   skeleton stays. If none is, the lowest number goes on. The others go to the bench.
 
