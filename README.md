@@ -55,10 +55,11 @@ skeleton. Pairs are ruled out in rounds, each of which builds on the earlier one
       * Spiny skull 9 has a ball joint, and won't fit the hinge socket of neck 6.
 
 `mount` places each bone for itself, without its limb. A bone with one letter left on your sheet goes
-on that skeleton. One with several stays where it is, unless you've struck that pair or a bone with just
-that letter takes its place. Every other bone ends up loose on the bench, and so does one that has
-nothing to hang from, or doesn't fit what would hold it. If two bones could take one place and each has
-just that letter, the one that's already there keeps it, or else the lower number gets it.
+on that skeleton. One with several stays on its skeleton, unless you've struck that pair or a bone with
+just that letter takes its place. If two bones could take one place and each has just that letter, the
+one that's already there keeps it, or else the lower number gets it. Every other bone ends up loose on
+the bench, and so does one that has nothing to hang from, or doesn't fit what would hold it. A limb that
+you left on the bench comes apart.
 
 The ending says how many times you asked for help, by `why`, `hint` or `peek`.
 
@@ -76,12 +77,12 @@ Moves:
   fits a place that's free. A swap also needs two bones of one part. Each move puts the bones where
   the table above says, moves no others, and adds one to the count of moves.
 - `mount` puts every bone where the rules above say, and adds one to the count of moves. It's refused
-  exactly when that would change nothing. Only one hall meets those rules, given the sheet and the hall
-  before, so the answer plays no part.
+  exactly when that would change nothing. Where each bone goes depends only on your sheet and the hall,
+  and never on the answer.
 - After a `mount`, no bone is on a skeleton that's struck for it. It never puts a bone that has several
   letters on a skeleton that it wasn't on.
-- Undo brings back the hall and the count from before the last move. No other line changes either of
-  them, and nor does a line that's refused.
+- Undo brings back the hall and the count of moves from before the last move. Only a move or an undo
+  changes either of them. A line that's refused changes nothing.
 
 Verdicts:
 - A skeleton passes exactly when it's whole, one body size agrees with all its measurements, its
@@ -99,9 +100,11 @@ The sheet, reasons and hints:
 - `why` and `hint` find a pair ruled out exactly when no winning arrangement has it.
 - Every reason is true. A note that's quoted is in the notes, and the bone goes against it. A bone
   without a partner has every bone of that part accounted for, by a real clash of sizes (with the right
-  ranges), stains or joints, or as ruled out. The bones or skeletons that are named as lost are just
-  all the others.
-- Each pair that a reason rests on was ruled out in an earlier round, so reasons never lead in a circle.
+  ranges), stains or joints, or as ruled out. When a skeleton is said to need a bone, every other bone of
+  that part is named. When a bone is said to have nowhere else to go, every other skeleton is.
+- In the reasons that are worked out for a puzzle, each rests only on pairs that were ruled out in an
+  earlier round, so they never lead in a circle. That `why` and `hint` quote those same reasons every
+  time is only tested.
 - `strike` and `unstrike` change just that pair. A hint strikes only pairs that are ruled out, unstrikes
   only those that aren't, and changes the sheet unless it's already exactly right. No other line changes
   the sheet.
