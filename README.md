@@ -24,44 +24,74 @@ Here is one of the skeletons from `tmp/main --seed 5`:
         arm, as 16-19% of the body, makes that at least 448 cm.
 
 ## How to play
-Move bones until every skeleton passes. One passes when it has all eight parts, one body size agrees
-with all its bones, its stains come from one layer or two that touch, and nothing in it goes against
-the field notes. Body sizes are whole centimeters, and a range includes both of its ends. A skeleton
-can pass while it wears a bone that another one needs.
+The skeletons stand in the museum's hall. Each stand has a letter and a species' name, and each bone has
+a number. The field notes give some of each species' proportions, so a bone's length implies a body size.
+
+Move bones until every skeleton passes. A skeleton passes when all of these are true:
+- It has all eight parts.
+- One body size agrees with all its bones. Sizes are whole centimeters, and a range includes both ends.
+- Its stains come from one layer of the quarry, or from two that touch.
+- Nothing in it goes against the field notes.
+
+Any arrangement that passes wins, even if two tails aren't on their true owners. Each skull has only one
+possible owner, though. A head is wrong when it's on the wrong stand, even on its own neck and spine, and
+spines can be moved like any other bone. A skeleton can pass while it wears a bone that another needs.
+
+A limb is a bone with all that hangs from it. Bones that you take off wait on the bench.
 
 | Type | To |
 |-|-|
-| `swap 7 9` | exchange two limbs. A limb is a bone with all that hangs from it |
+| `swap 7 9` | exchange two limbs |
 | `swap 10 11 alone` | exchange just those two bones |
-| `detach 4`, `detach 4 alone` | put a limb on the bench, or put the bone there and drop what hung from it |
+| `detach 4` | put a limb on the bench |
+| `detach 4 alone` | put just that bone there, and drop what hung from it |
 | `attach 4 to B`, `attach 7 to 4` | put a limb on a skeleton, or on a bone |
-| `mount` | make the hall follow your sheet, in one move |
+| `undo` | take back a move |
 | `measure skull` | see the size that each skull would imply on each species |
 | `look`, `look A`, `notes` | see the skeletons or the field notes again |
-| `sheet` | see your sheet, which has each bone's skeletons, with a dot for a pair that's struck |
-| `strike 9 C`, `unstrike 9 C` | strike a pair on the sheet, rightly or wrongly, or restore it |
+| `help` | see the rules and every command |
+| `quit` | end the game at once |
+
+Nothing is saved, and `quit` doesn't ask first. A seed brings back only the start of its puzzle.
+
+### The sheet
+A pair is a bone and a skeleton, such as `9 C`. You have a sheet on which to strike the pairs that you
+think are impossible.
+
+| Type | To |
+|-|-|
+| `sheet` | see the letters that each bone has left, with a dot for a pair that's struck |
+| `strike 9 C`, `unstrike 9 C` | strike a pair, rightly or wrongly, or restore it |
+| `mount` | make the hall follow your sheet, right or wrong, in one move |
+
+`mount` places each bone for itself, without its limb:
+- A bone with one letter left goes on that skeleton. If two such bones fit one place, the one that's
+  already there keeps it, or else the lower number gets it.
+- A bone with several letters stays on its skeleton, unless you've struck that pair or a bone with just
+  that letter takes its place.
+- Every other bone ends up loose on the bench, so a limb that you left there comes apart.
+- A bone also goes to the bench if it has nothing to hang from, or doesn't fit what would hold it. It
+  then takes no other bone's place.
+
+`mount` benches these bones, and the loser of a tie, without refusing or saying why. So mounting a
+finished sheet may not win, and you may have to attach the last bones yourself.
+
+### When you're stuck
+A pair is ruled out when no winning arrangement has that bone on that skeleton. The game rules pairs out
+in rounds, each of which builds on the earlier ones.
+
+| Type | To |
+|-|-|
 | `why 9 C` | learn why a pair is ruled out, or that the evidence allows it |
-| `hint`, `hint all` | have the next pair struck and explained, or the rest of its round struck. Both take back a wrong strike first |
-| `peek` | see an old photograph, which gives the owner of one misplaced bone |
-| `undo`, `help`, `quit` | |
+| `hint` | have the next pair struck and explained |
+| `hint all` | have the rest of that pair's round struck |
+| `peek` | see an old photograph, which gives the true owner of one misplaced bone |
 
-A pair is a bone and a skeleton. It's ruled out when no winning arrangement has that bone on that
-skeleton. Pairs are ruled out in rounds, each of which builds on the earlier ones. Here is `why 9 B`:
+Before it strikes anything, a hint takes back any strike that the evidence doesn't call for, even one
+that follows a photograph. When nothing more can be ruled out, it says so and shows the photograph. A
+photograph may name a bone that could stay where it is.
 
-    Spiny skull 9 is ruled out of B. No neck can partner it there:
-      * Neck 4 lay in the ochre sand and spiny skull 9 lay in the black shale, and
-        those layers don't touch.
-      * Neck 5 is already ruled out of B.
-      * Spiny skull 9 has a ball joint, and won't fit the hinge socket of neck 6.
-
-`mount` places each bone for itself, without its limb. A bone with one letter left on your sheet goes
-on that skeleton. One with several stays on its skeleton, unless you've struck that pair or a bone with
-just that letter takes its place. If two bones could take one place and each has just that letter, the
-one that's already there keeps it, or else the lower number gets it. Every other bone ends up loose on
-the bench, and so does one that has nothing to hang from, or doesn't fit what would hold it. A limb that
-you left on the bench comes apart.
-
-The ending says how many times you asked for help, by `why`, `hint` or `peek`.
+The ending says how many moves you made, and how many times you asked for help with these four commands.
 
 ## What's proved
 Puzzles:
