@@ -666,3 +666,69 @@ test "a sheet that leaves each bone just its owner wins, whatever was moved" (
   for _ in 0..12 { _ = game.respond(random_move(edit rng, count)) }
   if not game.is_over { expect game.say("mount").contains("You restored the hall") }
 }
+
+test "mount benches a misfit without saying why" {
+  var game = after_rounds(2)
+  expect game.say("sheet").contains(" 9 A..")
+  expect game.respond("mount").last() == "Skeletons:  A ✗   B ✓   C ✗"
+  expect game.loose() == [9, 11, 13]
+  skull = game.seen().bones[7]
+  expect skull.letter == "A" and skull.holder == 6
+  expect game.say("mount") == "That wouldn't change anything."
+}
+
+test "mount benches the loser of a tie without saying why" {
+  var game = seeded(5), by_hand = seeded(5)
+  game.type_all(["strike 7 A", "strike 7 B", "strike 9 A", "strike 9 B"])
+  answer = game.respond("mount")
+  expect game.changes() == "7 loose" and answer == by_hand.respond("detach 7")
+  expect answer.filter(line => line.contains("implied")).map(line => line[..1]) == ["B"]
+}
+
+test "mounting a finished sheet may leave bones to attach by hand" {
+  var game = seeded(10)
+  for count in [14, 17, 4] {
+    expect game.respond("hint all")[0] == "Struck {count} pairs."
+  }
+
+  expect game.say("mount").ends_with("A ✗   B ✓   C ✗") and game.loose() == [6, 9, 24]
+  expect game.say("attach 9 to A") == "A has no neck to hold crested skull 9."
+  game.type_all(["detach 4 alone", "attach 4 to A", "attach 9 to A"])
+  game.type_all(["attach 6 to C", "attach 7 to C"])
+  expect game.respond("attach 24 to C").last_items(2)
+    == ["You restored the hall in 7 moves.", "You asked for help 3 times."]
+}
+
+test "a hint takes back the strikes that follow its own photograph" {
+  var game = seeded(10)
+  game.type_all(["hint all", "hint all", "hint all"])
+  photograph = game.respond("hint")
+  expect photograph == [
+    "Nothing more can be ruled out.",
+    "An old photograph of the dig shows neck 4 in the Astropus (A).",
+  ]
+  game.type_all(["strike 4 B", "strike 4 C"])
+  expect game.respond("hint")[0] == "The evidence allows neck 4 on B. It's no longer struck."
+  expect game.respond("hint")[0] == "The evidence allows neck 4 on C. It's no longer struck."
+  expect game.respond("hint") == photograph
+}
+
+test "a photograph may name a bone that could stay where it is" {
+  var game = seeded(7)
+  expect screen.read(game.opening()).species[0].verdict
+    == ["✓ Passes, at a body size of 506-540 cm."]
+  expect game.say("why 10 A") == "The evidence allows arm 10 on A."
+  expect game.say("peek") == "An old photograph of the dig shows arm 10 in the Cragotherium (C)."
+}
+
+test "a head is wrong on the wrong stand, even on its own neck and spine" {
+  var game = seeded(29, 5)
+  first = screen.read(game.opening())
+  expect game.puzzle.owners[4] == game.puzzle.owners[14]
+  expect first.species[1].verdict[0]
+    == "✗ Spine 5 and spiny skull 15 imply animals of different sizes. "
+      + "The 183 cm spine, as 41-47% of the body, makes that at most 446 cm, "
+      + "but the 81 cm skull, as 12-15% of the body, makes that at least 540 cm."
+  expect first.marks == "A ✗ B ✗ C ✓ D ✗ E ✗"
+  expect game.say("peek") == "An old photograph of the dig shows spine 1 in the Brumodon (B)."
+}

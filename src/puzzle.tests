@@ -1,3 +1,5 @@
+import crc
+
 test "a puzzle begins with every bone mounted, and a wrong head" (seed: u32, count: BeastCount) {
   puzzle = generate(seed, count)
   expect not puzzle.is_solved()
@@ -35,6 +37,21 @@ test "the first screen explains a wrong head by its size" (seed: u32) {
 
 test "a seed always makes the same puzzle" {
   expect generate(7, 4) == generate(7, 4) and generate(7, 4) != generate(8, 4)
+}
+
+// Players share puzzles by their seeds. If this fails, the code draws random numbers or searches
+// for rivals in another order than it did.
+test "seeds make the puzzles that they always have" {
+  var described = ""
+  for count in 3..=6 {
+    for seed in 0..25 {
+      puzzle = generate(u32(seed), count)
+      hall = puzzle.museum
+      described.add("{puzzle.species} {puzzle.owners} {hall.crate[..]} {hall.places}\n")
+    }
+  }
+
+  expect crc.crc32(0, described) == 4206199258
 }
 
 test "the notes begin with the proportions of the spine and three other parts" (seed: u32) {
