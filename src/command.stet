@@ -1,7 +1,7 @@
 // Reads a line that the player typed.
 import ./anatomy { BoneId, Part }
 import ./hints { Extent }
-import ./museum { Museum, Stand }
+import ./hall { Hall, Stand }
 import ./pairs { Pair }
 
 // Whether a move takes along what hangs from the bone.
@@ -47,43 +47,43 @@ pub table Verb | usage: Str         | purpose: Str {
   quit         | "quit"             | "give up"
 }
 
-// Every bone and stand that the move names is one of the museum's.
-pub spec fn is_within(move: Move, museum: Museum) -> Bool {
+// Every bone and stand that the move names is one of the hall's.
+pub spec fn is_within(move: Move, hall: Hall) -> Bool {
   match move {
-    :swap(a, b, _) | :attach(a, :bone(b)) => a < museum.crate.size and b < museum.crate.size
-    :detach(id, _) => id < museum.crate.size
-    :attach(id, :stand(onto)) => id < museum.crate.size and onto < museum.stand_count
+    :swap(a, b, _) | :attach(a, :bone(b)) => a < hall.crate.size and b < hall.crate.size
+    :detach(id, _) => id < hall.crate.size
+    :attach(id, :stand(onto)) => id < hall.crate.size and onto < hall.stand_count
     :mount => true
   }
 }
 
 // Returns none for a blank line.
-pub fn parse(line: Str, museum: Museum) -> Command? {
-  claim if succeeds and result is some(:move(move)) { is_within(move, museum) }
-  claim if succeeds and result is some(:look(some(at))) { at < museum.stand_count }
+pub fn parse(line: Str, hall: Hall) -> Command? {
+  claim if succeeds and result is some(:move(move)) { is_within(move, hall) }
+  claim if succeeds and result is some(:look(some(at))) { at < hall.stand_count }
   claim if succeeds and result is some(:strike(pair) | :unstrike(pair) | :why(pair)) {
-    pair.is_within(museum.crate.size, museum.stand_count)
+    pair.is_within(hall.crate.size, hall.stand_count)
   }
 
   lowered = line.lower_ascii()
   words = lowered.words().list()
   verb = Verb.from_name(try words.first()) else fail Mistake.unknown_command
   match (verb, words[1..].filter(word => word != "to" and word != "with")) {
-    (:swap, [a, b]) => :move(:swap(bone(a, museum), bone(b, museum), :limb))
-    (:swap, [a, b, "alone"]) => :move(:swap(bone(a, museum), bone(b, museum), :alone))
-    (:detach, [id]) => :move(:detach(bone(id, museum), :limb))
-    (:detach, [id, "alone"]) => :move(:detach(bone(id, museum), :alone))
-    (:attach, [id, onto]) => :move(:attach(bone(id, museum), target(onto, museum)))
+    (:swap, [a, b]) => :move(:swap(bone(a, hall), bone(b, hall), :limb))
+    (:swap, [a, b, "alone"]) => :move(:swap(bone(a, hall), bone(b, hall), :alone))
+    (:detach, [id]) => :move(:detach(bone(id, hall), :limb))
+    (:detach, [id, "alone"]) => :move(:detach(bone(id, hall), :alone))
+    (:attach, [id, onto]) => :move(:attach(bone(id, hall), target(onto, hall)))
     (:mount, _) if words.size == 1 => :move(:mount)
     (:look, []) => :look(none)
-    (:look, [letter]) => :look(stand(letter, museum))
-    (:measure, [what]) => :measure(part(what, museum))
+    (:look, [letter]) => :look(stand(letter, hall))
+    (:measure, [what]) => :measure(part(what, hall))
     (:notes, []) => :notes
     (:undo, []) => :undo
     (:sheet, []) => :sheet
-    (:strike, [id, letter]) => :strike(pair(id, letter, museum))
-    (:unstrike, [id, letter]) => :unstrike(pair(id, letter, museum))
-    (:why, [id, letter]) => :why(pair(id, letter, museum))
+    (:strike, [id, letter]) => :strike(pair(id, letter, hall))
+    (:unstrike, [id, letter]) => :unstrike(pair(id, letter, hall))
+    (:why, [id, letter]) => :why(pair(id, letter, hall))
     (:hint, []) => :hint(:one_pair)
     (:hint, ["all"]) => :hint(:whole_round)
     (:peek, []) => :peek
@@ -93,30 +93,30 @@ pub fn parse(line: Str, museum: Museum) -> Command? {
   }
 }
 
-fn bone(word: Str, museum: Museum) -> BoneId {
+fn bone(word: Str, hall: Hall) -> BoneId {
   number = word.to_int() else fail Mistake.no_such_bone
-  if not 1 <= number <= museum.crate.size { fail Mistake.no_such_bone }
+  if not 1 <= number <= hall.crate.size { fail Mistake.no_such_bone }
   number - 1
 }
 
-fn stand(word: Str, museum: Museum) -> Stand {
+fn stand(word: Str, hall: Hall) -> Stand {
   [letter] = word.bytes else fail Mistake.no_such_stand
   position = Int(letter) - 'a'
-  if not 0 <= position < museum.stand_count { fail Mistake.no_such_stand }
+  if not 0 <= position < hall.stand_count { fail Mistake.no_such_stand }
   position
 }
 
-fn pair(number: Str, letter: Str, museum: Museum) -> Pair {
-  Pair { bone: bone(number, museum), stand: stand(letter, museum) }
+fn pair(number: Str, letter: Str, hall: Hall) -> Pair {
+  Pair { bone: bone(number, hall), stand: stand(letter, hall) }
 }
 
-fn target(word: Str, museum: Museum) -> Target {
-  if word.to_int() is none { :stand(stand(word, museum)) } else { :bone(bone(word, museum)) }
+fn target(word: Str, hall: Hall) -> Target {
+  if word.to_int() is none { :stand(stand(word, hall)) } else { :bone(bone(word, hall)) }
 }
 
 // A part is named by its own name, or by the number of any such bone.
-fn part(word: Str, museum: Museum) -> Part {
-  if word.to_int() is not none { return museum.crate[bone(word, museum)].part }
+fn part(word: Str, hall: Hall) -> Part {
+  if word.to_int() is not none { return hall.crate[bone(word, hall)].part }
   Part.all.first_where(each => word == each.name or word == each.plural)
     else fail Mistake.no_such_part
 }

@@ -1,7 +1,7 @@
 import ./puzzle
 import ./samples { swapped_heads }
 
-fn typed(line: Str) -> Command? { parse(line, swapped_heads().museum) }
+fn typed(line: Str) -> Command? { parse(line, swapped_heads().hall) }
 
 test "moves are read in any case, with or without their small words" {
   expect typed("swap 1 16") == :move(:swap(0, 15, :limb))
@@ -40,7 +40,7 @@ test "a part is measured by its name, or by a bone's number" {
 }
 
 test "every bone's number and every stand's letter names its own" {
-  hall = puzzle.generate(1, 6).museum
+  hall = puzzle.generate(1, 6).hall
   for a in 0..48 {
     expect parse("detach {a + 1}", hall) == :move(:detach(a, :limb))
     expect parse("measure {a + 1}", hall) == :measure(hall.crate[a].part)

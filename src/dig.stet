@@ -3,7 +3,7 @@ part dig_proof
 
 import random { Rng }
 import ./anatomy { Bone, Length, Part, Shape, Socket, Stain, hangs_from }
-import ./museum { Stand }
+import ./hall { Stand }
 import ./notes { Note, is_true_of }
 import ./rivals { belong_together, has_part }
 import ./sizes { Share }

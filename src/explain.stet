@@ -1,6 +1,6 @@
 // Puts a skeleton's verdict, or the reason that a pair is ruled out, into words.
 import ./anatomy { Bone, BoneId }
-import ./museum { Stand }
+import ./hall { Stand }
 import ./notebook
 import ./notes { Species }
 import ./pairs { Pair }
@@ -11,7 +11,7 @@ import ./sizes { Measurement }
 import ./wording { bone_name, capitalized, paragraph, range_text, stand_letter }
 
 pub fn verdict(puzzle: Puzzle, stand: Stand) -> List<Text> {
-  (found, crate) = (puzzle.verdict(stand), puzzle.museum.crate)
+  (found, crate) = (puzzle.verdict(stand), puzzle.hall.crate)
   if found.passes() {
     :agreed(range) = found.sizing else panic("the notes give every spine's proportion")
     return paragraph("Passes, at a body size of {range_text(range)} cm.", "  ✓ ")

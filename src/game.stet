@@ -6,7 +6,7 @@ import ./command { Command, Mistake, Move, Verb }
 import ./explain
 import ./hints { Extent }
 import ./mounting
-import ./museum { Museum, Place, Refusal, Stand, has_same_bones }
+import ./hall { Hall, Place, Refusal, Stand, has_same_bones }
 import ./notebook
 import ./notes { Species }
 import ./outline
@@ -19,35 +19,35 @@ import ./wording { bone_name, capitalized, pair_name, paragraph, stand_letter }
 
 pub type Game {
   puzzle: Puzzle,
-  history: List<Museum> = [],  // The hall before each move that hasn't been taken back.
-  struck: Set<Pair> = Set(),   // The pairs that are struck on the sheet, rightly or wrongly.
-  help_count: Int = 0,         // How many times the player has typed why, hint or peek.
+  history: List<Hall> = [],   // The hall before each move that hasn't been taken back.
+  struck: Set<Pair> = Set(),  // The pairs that are struck on the sheet, rightly or wrongly.
+  help_count: Int = 0,        // How many times the player has typed why, hint or peek.
   pub readonly is_over: Bool = false,
 }
   // Whatever has been played or taken back, the puzzle is still fair.
   claim is_fair(@puzzle)
-  claim every earlier in @history { has_same_bones(earlier, @puzzle.museum) }
+  claim every earlier in @history { has_same_bones(earlier, @puzzle.hall) }
   claim every pair in @struck { @is_on_sheet(pair) }
   // The game never goes on past a hall that's restored.
-  claim @is_over or not is_restored(@puzzle.species, @puzzle.museum)
+  claim @is_over or not is_restored(@puzzle.species, @puzzle.hall)
   claim @is_over or every earlier in @history { not is_restored(@puzzle.species, earlier) }
   // The evidence and the answer never change.
   claim every method {
     identical(@puzzle.species, old @puzzle.species)
       and @puzzle.owners == old @puzzle.owners
-      and has_same_bones(@puzzle.museum, old @puzzle.museum)
+      and has_same_bones(@puzzle.hall, old @puzzle.hall)
   }
 
-spec fn Game.is_won(self) -> Bool { is_restored(@puzzle.species, @puzzle.museum) }
+spec fn Game.is_won(self) -> Bool { is_restored(@puzzle.species, @puzzle.hall) }
 
 spec fn Game.is_on_sheet(self, pair: Pair) -> Bool {
-  pair.is_within(@puzzle.museum.crate.size, @puzzle.species.size)
+  pair.is_within(@puzzle.hall.crate.size, @puzzle.species.size)
 }
 
 // The pair is struck if it's ruled out, and not otherwise.
 spec fn Game.is_marked_rightly(self, pair: Pair) -> Bool {
   @struck.has(pair)
-    == (@is_on_sheet(pair) and is_ruled_out(@puzzle.museum.crate, @puzzle.species, pair))
+    == (@is_on_sheet(pair) and is_ruled_out(@puzzle.hall.crate, @puzzle.species, pair))
 }
 
 spec fn has_same_sheet_and_help(before: Game, after: Game) -> Bool {
@@ -56,9 +56,9 @@ spec fn has_same_sheet_and_help(before: Game, after: Game) -> Bool {
 
 // A legal move is made and counted. Any other changes nothing.
 spec fn has_played(before: Game, move: Move, after: Game) -> Bool {
-  if is_legal(move, before.puzzle.museum, before.struck) {
-    leads_to(move, before.puzzle.museum, before.struck, after.puzzle.museum)
-      and after.history == before.history + [before.puzzle.museum]
+  if is_legal(move, before.puzzle.hall, before.struck) {
+    leads_to(move, before.puzzle.hall, before.struck, after.puzzle.hall)
+      and after.history == before.history + [before.puzzle.hall]
       and has_same_sheet_and_help(before, after)
   } else {
     identical(after, before)
@@ -70,8 +70,7 @@ spec fn has_undone(before: Game, after: Game) -> Bool {
   if before.history.is_empty() {
     identical(after, before)
   } else {
-    before.history == after.history + [after.puzzle.museum]
-      and has_same_sheet_and_help(before, after)
+    before.history == after.history + [after.puzzle.hall] and has_same_sheet_and_help(before, after)
   }
 }
 
@@ -110,7 +109,7 @@ const rules = "A skeleton passes when it has every part, its stains could come f
   + "bone that another one needs."
 
 pub fn Game.new(take puzzle: Puzzle) -> Game {
-  proved require is_fair(puzzle) and not is_restored(puzzle.species, puzzle.museum)
+  proved require is_fair(puzzle) and not is_restored(puzzle.species, puzzle.hall)
   claim identical(result.puzzle, puzzle) and result.history.is_empty() and not result.is_over
 
   Game { puzzle }
@@ -125,7 +124,7 @@ pub fn Game.opening(self) -> List<Text> {
 }
 
 pub fn Game.respond(edit self, line: Str) -> List<Text> {
-  spec parsed = command.parse(line, old @puzzle.museum)
+  spec parsed = command.parse(line, old @puzzle.hall)
 
   // A line that's refused changes nothing. Only a move or an undo changes the hall or the count.
   claim if parsed fails _ { identical(self, old self) }
@@ -144,7 +143,7 @@ pub fn Game.respond(edit self, line: Str) -> List<Text> {
 
   // After a mount, no bone is on a skeleton that's struck for it.
   claim if parsed returns some(:move(:mount)) {
-    every pair in @struck { @puzzle.museum.stand_under(pair.bone) != pair.stand }
+    every pair in @struck { @puzzle.hall.stand_under(pair.bone) != pair.stand }
   }
 
   // The game ends when the hall is restored or the player quits, and at no other time.
@@ -155,16 +154,16 @@ pub fn Game.respond(edit self, line: Str) -> List<Text> {
     if @is_won() { closes_with(result, @ending()) } else { Game.ending never called }
   }
 
-  typed = command.parse(line, @puzzle.museum) catch e { return paragraph(@mistake_text(e)) }
+  typed = command.parse(line, @puzzle.hall) catch e { return paragraph(@mistake_text(e)) }
   if typed is some(:why(_) | :hint(_) | :peek) { @help_count += 1 }
   match typed else return [] {
     :move(move) => @play(move)
     :look(some(stand)) => @report(stand)
     :look(none) => @show(_ => true)
-    :measure(part) => notebook.comparison(@puzzle.species, @puzzle.museum, part)
+    :measure(part) => notebook.comparison(@puzzle.species, @puzzle.hall, part)
     :notes => notebook.page(@puzzle.species)
     :undo => @undo()
-    :sheet => sheet.page(@struck, @puzzle.museum)
+    :sheet => sheet.page(@struck, @puzzle.hall)
     :strike(pair) => @strike(pair)
     :unstrike(pair) => @unstrike(pair)
     :why(pair) => @why(@rulings(), pair)
@@ -183,12 +182,12 @@ spec fn closes_with(lines: [Text], last: [Text]) -> Bool {
 }
 
 fn Game.play(edit self, move: Move) -> List<Text> {
-  proved require command.is_within(move, @puzzle.museum)
+  proved require command.is_within(move, @puzzle.hall)
   claim has_played(old self, move, self)
   claim @is_over == (old @is_over or @is_won())
 
-  before = copy @puzzle.museum
-  apply(edit @puzzle.museum, move, @struck) catch e {
+  before = copy @puzzle.hall
+  apply(edit @puzzle.hall, move, @struck) catch e {
     return paragraph(match e {
       Refusal(refusal) => refusal_text(before.crate, refusal)
       NoHolder(missing) => no_holder_text(before.crate, missing)
@@ -202,7 +201,7 @@ fn Game.play(edit self, move: Move) -> List<Text> {
   @show_changes(before) + [""] + @ending()
 }
 
-spec fn is_legal(move: Move, hall: Museum, struck: Set<Pair>) -> Bool {
+spec fn is_legal(move: Move, hall: Hall, struck: Set<Pair>) -> Bool {
   match move {
     :swap(a, b, :limb) => hall.can_swap_limbs(a, b)
     :swap(a, b, :alone) => hall.can_swap_bones(a, b)
@@ -217,7 +216,7 @@ spec fn is_legal(move: Move, hall: Museum, struck: Set<Pair>) -> Bool {
 }
 
 // Every bone is where the move puts it.
-spec fn leads_to(move: Move, before: Museum, struck: Set<Pair>, after: Museum) -> Bool {
+spec fn leads_to(move: Move, before: Hall, struck: Set<Pair>, after: Hall) -> Bool {
   every each, now in after.places {
     match move {
       :swap(a, b, :limb) => now == before.after_swap_limbs(a, b, each)
@@ -235,39 +234,34 @@ spec fn leads_to(move: Move, before: Museum, struck: Set<Pair>, after: Museum) -
   }
 }
 
-fn apply(edit mounted: Museum, move: Move, struck: Set<Pair>) {
-  proved require command.is_within(move, mounted)
+fn apply(edit hall: Hall, move: Move, struck: Set<Pair>) {
+  proved require command.is_within(move, hall)
   claim never panics
-  claim succeeds == is_legal(move, old mounted, struck)
-  claim if succeeds {
-    leads_to(move, old mounted, struck, mounted)
-  } else {
-    identical(mounted, old mounted)
-  }
+  claim succeeds == is_legal(move, old hall, struck)
+  claim if succeeds { leads_to(move, old hall, struck, hall) } else { identical(hall, old hall) }
 
-  claim mounted.crate == (old mounted).crate and mounted.stand_count == (old mounted).stand_count
+  claim hall.crate == (old hall).crate and hall.stand_count == (old hall).stand_count
 
   // A bone that's attached to a skeleton ends up on that skeleton.
-  claim if succeeds and move is :attach(id, :stand(stand)) { mounted.stand_under(id) == stand }
+  claim if succeeds and move is :attach(id, :stand(stand)) { hall.stand_under(id) == stand }
 
   match move {
-    :swap(a, b, :limb) => mounted.swap_limbs(a, b)
-    :swap(a, b, :alone) => mounted.swap_bones(a, b)
-    :detach(id, :limb) => mounted.move_limb(id, :bench)
-    :detach(id, :alone) => mounted.detach_bone(id)
-    :attach(id, :bone(holder)) => mounted.move_limb(id, :socket(holder))
+    :swap(a, b, :limb) => hall.swap_limbs(a, b)
+    :swap(a, b, :alone) => hall.swap_bones(a, b)
+    :detach(id, :limb) => hall.move_limb(id, :bench)
+    :detach(id, :alone) => hall.detach_bone(id)
+    :attach(id, :bone(holder)) => hall.move_limb(id, :socket(holder))
     :attach(id, :stand(stand)) => {
-      place = mounted.place_for(mounted.crate[id].part, stand)
-        else fail NoHolder { bone: id, stand }
-      mounted.move_limb(id, place)
+      place = hall.place_for(hall.crate[id].part, stand) else fail NoHolder { bone: id, stand }
+      hall.move_limb(id, place)
     }
-    :mount => mounting.mount(edit mounted, struck)
+    :mount => mounting.mount(edit hall, struck)
   }
 }
 
 fn Game.undo(edit self) -> List<Text> {
   earlier = @history.pop() else return ["There's no move to take back."]
-  undone = replace(edit @puzzle.museum, earlier)
+  undone = replace(edit @puzzle.hall, earlier)
   @show_changes(undone)
 }
 
@@ -284,18 +278,18 @@ fn Game.unstrike(edit self, pair: Pair) -> List<Text> {
 }
 
 fn Game.sheet_row(self, id: BoneId) -> Text {
-  sheet.row(@struck, @puzzle.museum, @puzzle.museum.crate[id].part)
+  sheet.row(@struck, @puzzle.hall, @puzzle.hall.crate[id].part)
 }
 
 // This takes a few milliseconds, so it's worked out for each request and not kept.
-fn Game.rulings(self) -> Rulings { rounds.rule_out(@puzzle.museum.crate, @puzzle.species) }
+fn Game.rulings(self) -> Rulings { rounds.rule_out(@puzzle.hall.crate, @puzzle.species) }
 
 fn Game.why(self, rulings: Rulings, pair: Pair) -> List<Text> {
   proved require @is_on_sheet(pair)
-  proved require rounds.are_exact(@puzzle.museum.crate, @puzzle.species, rulings)
-  proved require rounds.are_well_founded(@puzzle.museum.crate, @puzzle.species, rulings)
+  proved require rounds.are_exact(@puzzle.hall.crate, @puzzle.species, rulings)
+  proved require rounds.are_well_founded(@puzzle.hall.crate, @puzzle.species, rulings)
 
-  crate = @puzzle.museum.crate
+  crate = @puzzle.hall.crate
   ruling = rulings.get(pair) else return paragraph(explain.allowed(crate, @puzzle.species, pair))
   explain.ruled_out(crate, @puzzle.species, pair, ruling.reason)
 }
@@ -304,7 +298,7 @@ fn Game.hint(edit self, extent: Extent) -> List<Text> {
   claim identical(self, Game { ..old self, struck: @struck })
   claim has_improved_sheet(old self, self)
 
-  (hall, rulings) = (@puzzle.museum, @rulings())
+  (hall, rulings) = (@puzzle.hall, @rulings())
   match hints.choose(rulings, @struck, hall, extent) {
     :unstrike(pair) => {
       allowed = explain.allowed(hall.crate, @puzzle.species, pair)
@@ -321,19 +315,19 @@ fn Game.hint(edit self, extent: Extent) -> List<Text> {
 
 // The skulls are the point of the puzzle, so they're given away last.
 fn Game.photograph(self) -> Text {
-  mounted = @puzzle.museum
+  hall = @puzzle.hall
   parts = Part.all.sorted_by(part => part == :skull)
   id = parts
-      .flat_map(part => mounted.bones_of(part))
-      .first_where(id => mounted.stand_of(id) != @puzzle.owners[id])
+      .flat_map(part => hall.bones_of(part))
+      .first_where(id => hall.stand_of(id) != @puzzle.owners[id])
     else return "Every bone is on its owner."
   owner = @puzzle.owners[id]
-  "An old photograph of the dig shows {bone_name(mounted.crate, id)} in the "
+  "An old photograph of the dig shows {bone_name(hall.crate, id)} in the "
     + "{@puzzle.species[owner].name} ({stand_letter(owner)})."
 }
 
-fn Game.show_changes(self, before: Museum) -> List<Text> {
-  @show(stand => @puzzle.museum.skeleton(stand) != before.skeleton(stand))
+fn Game.show_changes(self, before: Hall) -> List<Text> {
+  @show(stand => @puzzle.hall.skeleton(stand) != before.skeleton(stand))
 }
 
 // Shows some of the skeletons, then the bench, and then how all of the skeletons are doing.
@@ -344,7 +338,7 @@ fn Game.show(self, is_wanted: fn(Stand) -> Bool) -> List<Text> {
     marks.push("{stand_letter(stand)} {if @puzzle.verdict(stand).passes() { "✓" } else { "✗" }}")
   }
 
-  sections.push(outline.bench(@puzzle.museum))
+  sections.push(outline.bench(@puzzle.hall))
   sections.push(["Skeletons:  {marks.join("   ")}"])
   wording.spaced(sections)
 }
@@ -356,12 +350,12 @@ fn Game.report(self, stand: Stand) -> List<Text> {
 fn Game.ending(self) -> List<Text> {
   // What this says is true.
   proved require @is_won()
-  proved require every id in 0..@puzzle.museum.crate.size { not wears_wrongly(@puzzle, id) }
+  proved require every id in 0..@puzzle.hall.crate.size { not wears_wrongly(@puzzle, id) }
 
-  mounted = @puzzle.museum
+  hall = @puzzle.hall
   var lines: List<Text> = ["Every skeleton passes, and every beast has its own head."]
-  for id in mounted.bones_of(:skull).sorted_by(id => @puzzle.owners[id]) {
-    lines.push("  The {@puzzle.species[@puzzle.owners[id]].name} was {mounted.crate[id].look}.")
+  for id in hall.bones_of(:skull).sorted_by(id => @puzzle.owners[id]) {
+    lines.push("  The {@puzzle.species[@puzzle.owners[id]].name} was {hall.crate[id].look}.")
   }
 
   lines.push("You restored the hall in {@history.size.with_noun("move", "moves")}.")
@@ -387,7 +381,7 @@ fn Game.mistake_text(self, mistake: Mistake) -> Text {
     :usage(verb) => "Type \"{verb.usage}\" to {verb.purpose}."
     :no_such_part =>
       "You can measure a {wording.listed(Part.all.map(part => Text(part.name)), "or")}."
-    :no_such_bone => "Name a bone by its number, from 1 to {@puzzle.museum.crate.size}."
+    :no_such_bone => "Name a bone by its number, from 1 to {@puzzle.hall.crate.size}."
     :no_such_stand =>
       "Name a skeleton by its letter, from A to {stand_letter(@puzzle.species.size - 1)}."
   }

@@ -110,7 +110,7 @@ test "whatever is played, the outlines show every bone exactly once" (
   drawn = game.respond("look").filter(line => line.contains(" cm  "))
   expect drawn.size == 24
   for id in 0..24 {
-    expect drawn.count(line => line.contains(" {bone_name(game.puzzle.museum.crate, id)} ")) == 1
+    expect drawn.count(line => line.contains(" {bone_name(game.puzzle.hall.crate, id)} ")) == 1
   }
 }
 
@@ -162,16 +162,16 @@ fn expect_whole_evidence(seen: Screen, held: Puzzle) {
   }
 
   expect seen.layers.map(((stain, _)) => stain) == Stain.all.map(stain => Text(stain.name))
-  expect seen.bones.size == held.museum.crate.size
-  for id, bone in held.museum.crate {
+  expect seen.bones.size == held.hall.crate.size
+  for id, bone in held.hall.crate {
     shown = seen.bones[id]
     expect shown.number == id + 1 and shown.part == bone.part.name
     expect shown.length == bone.length and shown.stain == bone.stain.name
     expect (shown.joint else "cradle") == bone.shape.name
     expect shown.sockets
       == Map.of(bone.sockets, each => (Text(each.part.name), Text(each.shape.name)))
-    expect shown.letter == held.museum.stand_of(id).map(stand => seen.species[stand].letter)
-    expect shown.holder == if held.museum.places[id] is :socket(holder) { holder + 1 } else { none }
+    expect shown.letter == held.hall.stand_of(id).map(stand => seen.species[stand].letter)
+    expect shown.holder == if held.hall.places[id] is :socket(holder) { holder + 1 } else { none }
   }
 }
 
@@ -231,7 +231,7 @@ test "a photograph gives the true owner of a misplaced bone, and a skull's only 
 ) {
   var game = Game(puzzle.generate(seed, count)), rng = random.new(seed)
   for _ in 0..8 {
-    (hall, owners) = (game.puzzle.museum, game.puzzle.owners)
+    (hall, owners) = (game.puzzle.hall, game.puzzle.owners)
     misplaced =
       List.filled_by(owners.size, id => Size(id)).filter(id => hall.stand_of(id) != owners[id])
     others = misplaced.filter(id => hall.crate[id].part != :skull)

@@ -2,7 +2,7 @@
 part of game
 
 // The program never calls this. It's the proof: these moves are all accepted, and restore the hall.
-pub fn Game.restored_hall(self) -> Museum {
+pub fn Game.restored_hall(self) -> Hall {
   claim succeeds and is_restored(@puzzle.species, result)
   claim never panics
   claim terminates
@@ -11,18 +11,18 @@ pub fn Game.restored_hall(self) -> Museum {
 }
 
 // Any restoration can be mounted, and wins. So a pair that isn't ruled out can be won with.
-fn Game.hall_for(self, owners: [Stand]) -> Museum {
-  proved require is_restoration(@puzzle.museum.crate, @puzzle.species, owners)
+fn Game.hall_for(self, owners: [Stand]) -> Hall {
+  proved require is_restoration(@puzzle.hall.crate, @puzzle.species, owners)
   claim succeeds and is_restored(@puzzle.species, result)
   claim succeeds and every id, owner in owners { result.stand_under(id) == owner }
   claim never panics
   claim terminates
 
-  var hall = copy @puzzle.museum
+  var hall = copy @puzzle.hall
   clear_stands(edit hall)
   for at, part in Part.all {
     for id, owner in owners {
-      invariant has_same_bones(hall, @puzzle.museum) and is_rebuilt_to(hall, owners, at, id)
+      invariant has_same_bones(hall, @puzzle.hall) and is_rebuilt_to(hall, owners, at, id)
 
       if hall.crate[id].part != part { continue }
       spec before = hall
@@ -36,7 +36,7 @@ fn Game.hall_for(self, owners: [Stand]) -> Museum {
   hall
 }
 
-fn clear_stands(edit hall: Museum) {
+fn clear_stands(edit hall: Hall) {
   claim succeeds
     and has_same_bones(hall, old hall)
     and every place in hall.places { place == :bench }
@@ -48,7 +48,7 @@ fn clear_stands(edit hall: Museum) {
 
 // The bones of earlier parts, and this part's bones before `next`, are on their owners. The rest
 // are on the bench.
-spec fn is_rebuilt_to(hall: Museum, owners: [Stand], part: Int, next: Int) -> Bool {
+spec fn is_rebuilt_to(hall: Hall, owners: [Stand], part: Int, next: Int) -> Bool {
   owners.size == hall.crate.size and every id, bone in hall.crate {
     if Int(bone.part) < part or (Int(bone.part) == part and id < next) {
       hall.stand_under(id) == owners[id]
@@ -58,7 +58,7 @@ spec fn is_rebuilt_to(hall: Museum, owners: [Stand], part: Int, next: Int) -> Bo
   }
 }
 
-proof fn next_bone_fits(hall: Museum, species: [Species], owners: [Stand], id: BoneId) {
+proof fn next_bone_fits(hall: Hall, species: [Species], owners: [Stand], id: BoneId) {
   require hall.stand_count == species.size and is_restoration(hall.crate, species, owners)
   require id < hall.crate.size and is_rebuilt_to(hall, owners, Int(hall.crate[id].part), id)
   claim is_legal(:attach(id, :stand(owners[id])), hall, Set())
@@ -77,7 +77,7 @@ proof fn next_bone_fits(hall: Museum, species: [Species], owners: [Stand], id: B
 }
 
 // Moving a bone from the bench takes no bone off a skeleton.
-proof fn others_stay(before: Museum, after: Museum, id: BoneId) {
+proof fn others_stay(before: Hall, after: Hall, id: BoneId) {
   require has_same_bones(before, after) and before.places.get(id) == Place.bench
   require every other, now in after.places { other == id or now == before.places[other] }
   claim every other in 0..before.crate.size {

@@ -1,5 +1,5 @@
 // Chooses what a hint does to the sheet.
-import ./museum { Museum }
+import ./hall { Hall }
 import ./pairs { Pair }
 import ./rounds { Rulings }
 
@@ -14,7 +14,7 @@ spec fn is_due(rulings: Rulings, struck: Set<Pair>, pair: Pair) -> Bool {
   }
 }
 
-pub fn choose(rulings: Rulings, struck: Set<Pair>, hall: Museum, extent: Extent) -> Hint {
+pub fn choose(rulings: Rulings, struck: Set<Pair>, hall: Hall, extent: Extent) -> Hint {
   claim match result {
     :unstrike(pair) => struck.has(pair) and not rulings.has(pair)
     :strike(pair) => is_due(rulings, struck, pair)

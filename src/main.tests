@@ -39,10 +39,10 @@ fn win_from_the_screen(seed: u32, count: BeastCount, choice: u16) {
   seen = screen.read(run_command(options).stdout.lines().map(line => Text(line)))
   var choices = solver.candidates(seen), rng = random.new(choice)
   for edit each in choices { rng.shuffle(edit each) }
-  hall = solver.solve(choices) else panic("the screen allows no solution")
+  solution = solver.solve(choices) else panic("the screen allows no solution")
 
   at = seen.parts.find("skull") else panic("no skulls")
-  skulls = hall.map(skeleton => skeleton[at])
+  skulls = solution.map(skeleton => skeleton[at])
   for stand, skull in skulls {
     var with_another_head = copy choices
     with_another_head[stand].retain(skeleton => skeleton[at] != skull)
@@ -59,7 +59,7 @@ fn win_from_the_screen(seed: u32, count: BeastCount, choice: u16) {
   }
 
   ending.add("You restored the hall in {2 * seen.bones.size} moves.\n\n")
-  typed = solver.commands(seen, hall) + ["undo"]
+  typed = solver.commands(seen, solution) + ["undo"]
   played = run_command(options, input: typed.join("\n"))
   expect played.exit_code == 0 and played.stdout.ends_with(ending)
 }

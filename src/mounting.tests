@@ -6,7 +6,7 @@ import ./puzzle
 //   A    2     6      8    12    15   16    19    23
 //   B    3     4      7    11    13   18    20    22
 //   C    1     5      9    10    14   17    21    24
-fn opening_hall() -> Museum { puzzle.generate(5, 3).museum }
+fn opening_hall() -> Hall { puzzle.generate(5, 3).hall }
 
 // Returns a sheet on which these bones have just these letters left, and the others have all three.
 fn leaving(rows: [(Int, Str)]) -> Set<Pair> {
@@ -21,13 +21,13 @@ fn leaving(rows: [(Int, Str)]) -> Set<Pair> {
 }
 
 // Mounts that sheet, and names the bones that changed skeletons, with a dash for the bench.
-fn shifts(rows: [(Int, Str)], take hall: Museum = opening_hall()) -> Text {
-  var after = copy hall, shifted = List<Text>()
+fn shifts(rows: [(Int, Str)], take before: Hall = opening_hall()) -> Text {
+  var after = copy before, shifted = List<Text>()
   mount(edit after, leaving(rows))
   for id in 0..24 {
     now = after.stand_of(id)
     expect now is not none or after.places[id] == :bench
-    if now != hall.stand_of(id) {
+    if now != before.stand_of(id) {
       shifted.push("{id + 1}{now.map(stand => "ABC"[stand..stand + 1]) else "-"}")
     }
   }

@@ -1,6 +1,6 @@
 // Prints the field notes, and what they imply about the bones.
 import ./anatomy { Bone, BoneId, Part, Stain }
-import ./museum { Museum }
+import ./hall { Hall }
 import ./notes { Remark, Species }
 import ./wording { paragraph, stand_letter }
 
@@ -37,14 +37,16 @@ pub fn remark(name: Str, noted: Remark) -> Text {
 }
 
 // Tries every bone of one part on every species.
-pub fn comparison(species: [Species], mounted: Museum, part: Part) -> List<Text> {
+pub fn comparison(species: [Species], hall: Hall, part: Part) -> List<Text> {
   headings = List.filled_by(species.size, stand => "as {stand_letter(stand)}")
   var rows: List<List<Text>> = [["#", "on", "cm", "stain", close_columns("joint", headings)]]
-  for id in mounted.bones_of(part) {
-    bone = mounted.crate[id]
-    on = mounted.stand_of(id).map(stand => "{stand_letter(stand)}") else "-"
+  for id in hall.bones_of(part) {
+    bone = hall.crate[id]
+    on = hall.stand_of(id).map(stand => "{stand_letter(stand)}") else "-"
     facts: List<Text> = ["{id + 1}", on, "{bone.length}", bone.stain.name]
-    rows.push(facts + [close_columns(bone.shape.name, species.map(each => trial(each, id, bone)))])
+    rows.push(
+      facts + [close_columns(bone.shape.name, species.map(each => size_cell(each, id, bone)))]
+    )
   }
 
   paragraph(
@@ -54,11 +56,11 @@ pub fn comparison(species: [Species], mounted: Museum, part: Part) -> List<Text>
 
 // Just one space follows the widest cells, such as "saddle" and "900-1092", so that six species fit
 // in 80 columns.
-fn close_columns(joint: Str, trials: [Text]) -> Text {
-  "{joint.pad_end(6)} {trials.map(each => each.pad_end(8)).join(" ")}"
+fn close_columns(joint: Str, cells: [Text]) -> Text {
+  "{joint.pad_end(6)} {cells.map(each => each.pad_end(8)).join(" ")}"
 }
 
-fn trial(species: Species, id: BoneId, bone: Bone) -> Text {
+fn size_cell(species: Species, id: BoneId, bone: Bone) -> Text {
   if not species.allows(bone) { return "no" }
   measurement = species.measure(id, bone) else return "?"
   wording.range_text(measurement.sizes())

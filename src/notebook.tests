@@ -20,14 +20,14 @@ test "the notes give a table of proportions, and then the remarks" {
 
 test "a comparison tries each bone on each species" {
   var sample = swapped_heads()
-  sample.museum.move_limb(4, :bench)
-  expect comparison(sample.species, sample.museum, :skull).last_items(3) == [
+  sample.hall.move_limb(4, :bench)
+  expect comparison(sample.species, sample.hall, :skull).last_items(3) == [
     "#  on   cm  stain  joint  as A     as B",
     "5  -    50  ochre  ball   200-227  200-227",
     "6  A   100  ochre  ball   400-454  400-454",
   ]
 
-  expect comparison(sample.species, sample.museum, :tail).last_items(2)
+  expect comparison(sample.species, sample.hall, :tail).last_items(2)
     == ["15  A    50  ochre  hinge  ?        ?", "16  B   100  ochre  peg    no       ?"]
 }
 
@@ -46,7 +46,5 @@ test "even the largest sizes fit in 80 columns" (seed: u32, part: Part) {
 
   six = copy species.sorted_by(each => each.shares[part].low)[..6]
   longest = copy bones.sorted_by(bone => bone.length).last_items(6)
-  for line in page(six) + comparison(six, Museum(longest, 6), part) {
-    expect line.char_count() <= 80
-  }
+  for line in page(six) + comparison(six, Hall(longest, 6), part) { expect line.char_count() <= 80 }
 }

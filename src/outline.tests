@@ -2,7 +2,7 @@ import ./samples { swapped_heads }
 
 test "a skeleton branches, and shows its empty sockets" {
   var sample = swapped_heads()
-  sample.museum.move_limb(6, :bench)
+  sample.hall.move_limb(6, :bench)
   expect skeleton(sample, 0) == [
     "A Aldrodon                         length  stain  implied body size",
     "  spine 1                           50 cm  ochre  200-250 cm",
@@ -17,10 +17,10 @@ test "a skeleton branches, and shows its empty sockets" {
 
 test "the bench shows each loose limb with its free joint" {
   var sample = swapped_heads()
-  expect bench(sample.museum).is_empty()
-  sample.museum.move_limb(6, :bench)
-  sample.museum.move_limb(15, :bench)
-  expect bench(sample.museum) == [
+  expect bench(sample.hall).is_empty()
+  sample.hall.move_limb(6, :bench)
+  sample.hall.move_limb(15, :bench)
+  expect bench(sample.hall) == [
     "On the bench                       length  stain",
     "  (ball) arm 7                      50 cm  ochre",
     "         └─(ball) claw 9            50 cm  ochre",
@@ -30,7 +30,7 @@ test "the bench shows each loose limb with its free joint" {
 
 test "a stand can be empty" {
   var sample = swapped_heads()
-  sample.museum.move_limb(1, :bench)
+  sample.hall.move_limb(1, :bench)
   expect skeleton(sample, 1) == ["B Brumopus", "  (an empty stand)"]
-  expect bench(sample.museum).size == 9
+  expect bench(sample.hall).size == 9
 }

@@ -1,6 +1,6 @@
 // A bone and a skeleton, which is what the sheet strikes and what a reason is about.
 import ./anatomy { BoneId }
-import ./museum { Stand }
+import ./hall { Stand }
 
 pub data Pair { bone: BoneId, stand: Stand }
 

@@ -4,13 +4,13 @@ part puzzle_proof
 import random { Rng }
 import ./anatomy { BoneId, Part }
 import ./dig { BeastCount, Dig, pick }
-import ./museum { Museum, Place, Stand }
+import ./hall { Hall, Place, Stand }
 import ./notes { Note, Species, permits }
 import ./pairs { Pair }
 import ./rivals { Placement }
 import ./verdict { Verdict }
 
-pub data Puzzle { species: List<Species>, owners: List<Stand>, museum: Museum }
+pub data Puzzle { species: List<Species>, owners: List<Stand>, hall: Hall }
 
 // The notes begin with the proportions of each species' spine and this many other parts.
 const opening_proportions = 3
@@ -23,46 +23,46 @@ const jumbles_per_dig = 20
 
 // The true owners agree with all of the evidence, and no other owner of a skull does.
 pub spec fn is_fair(puzzle: Puzzle) -> Bool {
-  puzzle.museum.stand_count == puzzle.species.size
-    and rivals.is_restoration(puzzle.museum.crate, puzzle.species, puzzle.owners)
-    and rivals.settles_skulls(puzzle.museum.crate, puzzle.species, puzzle.owners)
+  puzzle.hall.stand_count == puzzle.species.size
+    and rivals.is_restoration(puzzle.hall.crate, puzzle.species, puzzle.owners)
+    and rivals.settles_skulls(puzzle.hall.crate, puzzle.species, puzzle.owners)
 }
 
 // This bone is a skull, and is mounted on a beast that isn't its owner.
 pub spec fn wears_wrongly(puzzle: Puzzle, id: Int) -> Bool {
-  puzzle.museum.crate.get(id) is some(bone)
+  puzzle.hall.crate.get(id) is some(bone)
     and bone.part == :skull
-    and puzzle.museum.stand_under(id) is some(stand)
+    and puzzle.hall.stand_under(id) is some(stand)
     and puzzle.owners.get(id) != stand
 }
 
 // The skeleton on this stand is whole, and agrees with all of the evidence.
-spec fn is_sound(species: Species, mounted: Museum, stand: Stand) -> Bool {
-  crate = mounted.crate
-  every part: Part { is_mounted(mounted, stand, part) }
+spec fn is_sound(species: Species, hall: Hall, stand: Stand) -> Bool {
+  crate = hall.crate
+  every part: Part { is_mounted(hall, stand, part) }
     and every a in 0..crate.size, b in 0..crate.size {
-      if mounted.stand_under(a) == stand and mounted.stand_under(b) == stand {
+      if hall.stand_under(a) == stand and hall.stand_under(b) == stand {
         Int(crate[a].stain) - Int(crate[b].stain) <= 1
       }
     }
     and every id, bone in crate {
-      if mounted.stand_under(id) == stand { permits(species, bone) }
+      if hall.stand_under(id) == stand { permits(species, bone) }
     }
     and any size: Int {
       every id, bone in crate {
-        if mounted.stand_under(id) == stand { verdict.suits(species, bone, size) }
+        if hall.stand_under(id) == stand { verdict.suits(species, bone, size) }
       }
     }
 }
 
-spec fn is_mounted(mounted: Museum, stand: Stand, part: Part) -> Bool {
-  any id, bone in mounted.crate { mounted.stand_under(id) == stand and bone.part == part }
+spec fn is_mounted(hall: Hall, stand: Stand, part: Part) -> Bool {
+  any id, bone in hall.crate { hall.stand_under(id) == stand and bone.part == part }
 }
 
 // No bone is left over, and every skeleton is sound. This is what it takes to win.
-pub spec fn is_restored(species: [Species], mounted: Museum) -> Bool {
-  every id in 0..mounted.crate.size { mounted.stand_under(id) is not none }
-    and every stand, each in species { is_sound(each, mounted, stand) }
+pub spec fn is_restored(species: [Species], hall: Hall) -> Bool {
+  every id in 0..hall.crate.size { hall.stand_under(id) is not none }
+    and every stand, each in species { is_sound(each, hall, stand) }
 }
 
 pub fn generate(seed: u32, beast_count: BeastCount) -> Puzzle {
@@ -70,20 +70,20 @@ pub fn generate(seed: u32, beast_count: BeastCount) -> Puzzle {
   claim is_fair(result) and result.species.size == beast_count
 
   // Every bone begins on a skeleton.
-  claim not result.museum.places.has(:bench)
+  claim not result.hall.places.has(:bench)
 
   // At least one beast wears the wrong head.
-  claim any id in 0..result.museum.crate.size { wears_wrongly(result, id) }
+  claim any id in 0..result.hall.crate.size { wears_wrongly(result, id) }
 
   // So there's something to do.
-  claim not is_restored(result.species, result.museum)
+  claim not is_restored(result.species, result.hall)
 
   var rng = random.new(seed)
   loop {
     found = dig.excavate(edit rng, beast_count)
     species = write_notes(edit rng, found) else continue
     for _ in 0..jumbles_per_dig {
-      made = Puzzle { species, owners: found.owners, museum: jumble(edit rng, found) }
+      made = Puzzle { species, owners: found.owners, hall: jumble(edit rng, found) }
       proof restored_has_right_heads(made)
       if made.shows_a_wrong_head() { return made }
     }
@@ -146,46 +146,46 @@ fn refutations(found: Dig, species: [Species], rival: [Placement]) -> List<(Stan
 }
 
 // Mounts every bone on its owner.
-fn true_museum(found: Dig) -> Museum {
+fn true_hall(found: Dig) -> Hall {
   claim result.crate[..] == found.crate and result.stand_count == found.beasts.size
   claim not result.places.has(:bench)
 
-  var mounted = Museum(found.crate, found.beasts.size)
+  var hall = Hall(found.crate, found.beasts.size)
   for id, bone in found.crate {
-    place = mounted.place_for(bone.part, found.owners[id]) else panic("holders come first")
-    mounted.move_limb(id, place) catch _ { panic("a beast's own bones fit together") }
+    place = hall.place_for(bone.part, found.owners[id]) else panic("holders come first")
+    hall.move_limb(id, place) catch _ { panic("a beast's own bones fit together") }
   }
 
-  mounted
+  hall
 }
 
 // Makes the museum's mistakes by the player's own moves, so every bone still fits its socket.
-fn jumble(edit rng: Rng, found: Dig) -> Museum {
+fn jumble(edit rng: Rng, found: Dig) -> Hall {
   claim result.crate[..] == found.crate and result.stand_count == found.beasts.size
   claim not result.places.has(:bench)
 
-  var mounted = true_museum(found), swaps = 0
+  var hall = true_hall(found), swaps = 0
   movable = Part.all.filter(part => part != :spine or found.beasts.size >= mislabeling_from)
   while swaps < 2 * found.beasts.size {
-    alike = mounted.bones_of(pick(edit rng, movable))
+    alike = hall.bones_of(pick(edit rng, movable))
     (a, b) = (pick(edit rng, alike), pick(edit rng, alike))
 
     // A swap that doesn't fit is refused, and another is tried.
-    (if rng.chance(0.5) { mounted.swap_limbs(a, b) } else { mounted.swap_bones(a, b) }) catch _ {
+    (if rng.chance(0.5) { hall.swap_limbs(a, b) } else { hall.swap_bones(a, b) }) catch _ {
       continue
     }
 
     swaps += 1
   }
 
-  mounted
+  hall
 }
 
 // A wrong head is one of the two bones in a clash of sizes, which gives the player a place to
 // begin.
 fn Puzzle.shows_a_wrong_head(self) -> Bool {
   claim if result {
-    any id in 0..@museum.crate.size { wears_wrongly(self, id) }
+    any id in 0..@hall.crate.size { wears_wrongly(self, id) }
   }
 
   for stand in 0..@species.size {
@@ -197,43 +197,43 @@ fn Puzzle.shows_a_wrong_head(self) -> Bool {
 }
 
 fn Puzzle.is_wrong_head(self, id: BoneId) -> Bool {
-  @museum.crate[id].part == :skull and @museum.stand_of(id) is some(stand) and stand != @owners[id]
+  @hall.crate[id].part == :skull and @hall.stand_of(id) is some(stand) and stand != @owners[id]
 }
 
 pub fn Puzzle.verdict(self, stand: Stand) -> Verdict {
   require stand < @species.size
-  claim result.passes() == is_sound(@species[stand], @museum, stand)
+  claim result.passes() == is_sound(@species[stand], @hall, stand)
 
   // What's proved of the bones and parts that `judge` blames holds here too.
-  claim result == verdict.judge(@species[stand], @museum.crate, @museum.skeleton(stand))
+  claim result == verdict.judge(@species[stand], @hall.crate, @hall.skeleton(stand))
 
-  skeleton = @museum.skeleton(stand)
+  skeleton = @hall.skeleton(stand)
 
   // `judge` speaks of the listed bones, and `is_sound` of those on the stand. Without this step,
   // the proof can take a minute.
   prove every part: Part {
-    is_mounted(@museum, stand, part) == any id in skeleton { @museum.crate[id].part == part }
+    is_mounted(@hall, stand, part) == any id in skeleton { @hall.crate[id].part == part }
   }
 
-  verdict.judge(@species[stand], @museum.crate, skeleton)
+  verdict.judge(@species[stand], @hall.crate, skeleton)
 }
 
 pub fn Puzzle.is_solved(self) -> Bool {
-  claim result == is_restored(@species, @museum)
+  claim result == is_restored(@species, @hall)
 
   // Nobody wins with a bone left over.
   claim if result {
-    every id in 0..@museum.crate.size { @museum.stand_under(id) is not none }
+    every id in 0..@hall.crate.size { @hall.stand_under(id) is not none }
   }
 
   // Nobody wins with a wrong head, though winning never looks at the true owners.
   claim if result and is_fair(self) {
-    every id in 0..@museum.crate.size { not wears_wrongly(self, id) }
+    every id in 0..@hall.crate.size { not wears_wrongly(self, id) }
   }
 
-  if @museum.places.has(:bench) { return false }
+  if @hall.places.has(:bench) { return false }
   for stand in 0..@species.size {
-    invariant every earlier in 0..stand { is_sound(@species[earlier], @museum, earlier) }
+    invariant every earlier in 0..stand { is_sound(@species[earlier], @hall, earlier) }
 
     if not @verdict(stand).passes() { return false }
   }

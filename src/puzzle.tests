@@ -4,22 +4,22 @@ test "a puzzle begins with every bone mounted, and a wrong head" (seed: u32, cou
   puzzle = generate(seed, count)
   expect not puzzle.is_solved()
   for stand in 0..count {
-    expect puzzle.museum.skeleton(stand).map(id => puzzle.museum.crate[id].part) == Part.all
+    expect puzzle.hall.skeleton(stand).map(id => puzzle.hall.crate[id].part) == Part.all
   }
 
-  expect puzzle.museum.bones_of(:skull).any(id => puzzle.museum.stand_of(id) != puzzle.owners[id])
+  expect puzzle.hall.bones_of(:skull).any(id => puzzle.hall.stand_of(id) != puzzle.owners[id])
 }
 
 test "a puzzle is won by giving every bone to its owner" (seed: u32, count: BeastCount) {
   var puzzle = generate(seed, count)
   for id in 0..puzzle.owners.size {
-    puzzle.museum.detach_bone(id) catch :nothing_to_do {}
+    puzzle.hall.detach_bone(id) catch :nothing_to_do {}
   }
 
   for id, stand in puzzle.owners {
     expect not puzzle.is_solved()
-    place = puzzle.museum.place_for(puzzle.museum.crate[id].part, stand) else panic("no holder")
-    puzzle.museum.move_limb(id, place)
+    place = puzzle.hall.place_for(puzzle.hall.crate[id].part, stand) else panic("no holder")
+    puzzle.hall.move_limb(id, place)
   }
 
   expect puzzle.is_solved()
@@ -27,8 +27,8 @@ test "a puzzle is won by giving every bone to its owner" (seed: u32, count: Beas
 
 test "the first screen explains a wrong head by its size" (seed: u32) {
   puzzle = generate(seed, 3)
-  expect puzzle.museum.bones_of(:skull).any(id => {
-    stand = puzzle.museum.stand_of(id) else panic("every bone is mounted")
+  expect puzzle.hall.bones_of(:skull).any(id => {
+    stand = puzzle.hall.stand_of(id) else panic("every bone is mounted")
     stand != puzzle.owners[id]
       and puzzle.verdict(stand).sizing is :clash(small, large)
       and (small.bone == id or large.bone == id)
@@ -46,7 +46,7 @@ test "seeds make the puzzles that they always have" {
   for count in 3..=6 {
     for seed in 0..25 {
       puzzle = generate(u32(seed), count)
-      hall = puzzle.museum
+      hall = puzzle.hall
       described.add("{puzzle.species} {puzzle.owners} {hall.crate[..]} {hall.places}\n")
     }
   }
@@ -72,22 +72,22 @@ test "a rival passes on every stand, and each note that's offered rules it out" 
   rival = rivals.find_rival(found.crate, species, found.owners) else return
   expect rival.any(each => each.part == :skull and each.stand != found.owners[each.bone])
 
-  var hall = Puzzle { species, owners: found.owners, museum: Museum(found.crate, count) }
+  var puzzle = Puzzle { species, owners: found.owners, hall: Hall(found.crate, count) }
   for each in rival.sorted_by(each => each.bone) {
-    place = hall.museum.place_for(each.part, each.stand) else panic("no holder")
-    hall.museum.move_limb(each.bone, place)
+    place = puzzle.hall.place_for(each.part, each.stand) else panic("no holder")
+    puzzle.hall.move_limb(each.bone, place)
   }
 
-  expect hall.is_solved()
+  expect puzzle.is_solved()
   for (stand, note) in refutations(found, species, rival) {
-    var amended = copy hall
+    var amended = copy puzzle
     amended.species[stand].add(note)
     expect not amended.is_solved()
   }
 }
 
 fn has_a_misplaced_spine(puzzle: Puzzle) -> Bool {
-  puzzle.museum.bones_of(:spine).any(id => puzzle.museum.stand_of(id) != puzzle.owners[id])
+  puzzle.hall.bones_of(:spine).any(id => puzzle.hall.stand_of(id) != puzzle.owners[id])
 }
 
 test "spines begin on the wrong stands only with five beasts or more" {

@@ -45,13 +45,13 @@ fn losing_pairs(seen: Screen) -> List<SeenPair> {
   var losing = List<SeenPair>(), wins = List<List<solver.Skeleton>>()
   for bone in seen.bones {
     for stand, species in seen.species {
-      if wins.any(hall => hall[stand].has(bone.number)) { continue }
+      if wins.any(solution => solution[stand].has(bone.number)) { continue }
       with_pair = List.filled_by(choices.size, at => {
         choices[at].filter(skeleton => skeleton.has(bone.number) == (at == stand))
       })
 
       match solver.solve(with_pair) {
-        some(hall) => wins.push(hall)
+        some(solution) => wins.push(solution)
         none => losing.push((bone.number, species.letter))
       }
     }

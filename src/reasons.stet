@@ -2,7 +2,7 @@
 part reasons_proof
 
 import ./anatomy { Bone, BoneId, Part, bones_of, hangs_from, joins }
-import ./museum { Stand }
+import ./hall { Stand }
 import ./notes { Remark, Species, goes_against }
 import ./pairs { Pair }
 import ./rivals { has_part, is_restoration, is_ruled_out }

@@ -5,7 +5,7 @@ import ./sizes { Share }
 fn reason(bone: BoneId, stand: Stand, earlier: [(BoneId, Stand)]) -> Reason? {
   sample = swapped_heads()
   known = Set.of(earlier.map(each => Pair { bone: each.0, stand: each.1 }))
-  find(sample.museum.crate, sample.species, known, Pair { bone, stand })
+  find(sample.hall.crate, sample.species, known, Pair { bone, stand })
 }
 
 test "a pair's reason is the first that holds" {
@@ -20,7 +20,7 @@ test "a pair's reason is the first that holds" {
 test "a partner is kept away by size, stain, joint or an earlier round, in that order" {
   sample = swapped_heads()
   (spine, earlier) = (Pair { bone: 0, stand: 1 }, Set.of([Pair { bone: 15, stand: 1 }]))
-  var crate = copy sample.museum.crate[..], measured = copy sample.species[1]
+  var crate = copy sample.hall.crate[..], measured = copy sample.species[1]
   crate[15].stain = :black
   measured.add(:proportion(:tail, Share { low: 20, high: 25 }))
   expect obstacle(crate, measured, earlier, spine, 15)

@@ -150,13 +150,13 @@ pub fn measurements(seen: Screen, part: Str) -> List<Text> {
     "# on cm stain joint {seen.species.map(each => "as {each.letter}").join(" ")}",
   ]
   for bone in seen.bones.filter(bone => bone.part == part) {
-    trials = seen.species.map(species => {
+    cells = seen.species.map(species => {
       if broken_remark(species, bone) is not none { return "no" }
       sizes(species, bone).map(range => span(range)) else "?"
     })
 
     facts = "{bone.letter else "-"} {bone.length} {bone.stain} {bone.joint else "cradle"}"
-    rows.push("{bone.number} {facts} {trials.join(" ")}")
+    rows.push("{bone.number} {facts} {cells.join(" ")}")
   }
 
   rows

@@ -3,7 +3,7 @@
 part rivals_proof
 
 import ./anatomy { Bone, BoneId, Part, hangs_from, joins }
-import ./museum { Stand }
+import ./hall { Stand }
 import ./notes { Species, permits }
 import ./pairs { Pair }
 import ./sizes { SizeRange }

@@ -3,7 +3,7 @@ import ./puzzle
 
 fn rulings_for(seed: u32, count: BeastCount) -> Rulings {
   made = puzzle.generate(seed, count)
-  rule_out(made.museum.crate, made.species)
+  rule_out(made.hall.crate, made.species)
 }
 
 fn round_sizes(rulings: Rulings) -> List<Int> {

@@ -1,6 +1,6 @@
 // A small puzzle that's written by hand, so that tests of the wording don't depend on a seed.
 import ./anatomy { Bone, Length, Part, Socket }
-import ./museum { Museum }
+import ./hall { Hall }
 import ./notes { Species }
 import ./puzzle { Puzzle }
 import ./sizes { Share }
@@ -9,10 +9,10 @@ import ./sizes { Share }
 // the odd bones and B the even ones, which are twice as long. Only their tails' joints differ.
 pub fn swapped_heads() -> Puzzle {
   crate = List.filled_by(16, id => sample_bone(Part.all[id / 2], is_large: id % 2 == 1))
-  var mounted = Museum(crate, 2)
+  var hall = Hall(crate, 2)
   for id, bone in crate {
     stand = if bone.part == :skull { 1 - id % 2 } else { id % 2 }
-    mounted.move_limb(id, mounted.place_for(bone.part, stand) else panic("holders come first"))
+    hall.move_limb(id, hall.place_for(bone.part, stand) else panic("holders come first"))
   }
 
   var species: List<Species> = [Species { name: "Aldrodon" }, Species { name: "Brumopus" }]
@@ -22,7 +22,7 @@ pub fn swapped_heads() -> Puzzle {
   }
 
   species[0].add(:remark(:jointed(:tail, :hinge)))
-  Puzzle { species, owners: List.filled_by(16, id => id % 2), museum: mounted }
+  Puzzle { species, owners: List.filled_by(16, id => id % 2), hall: hall }
 }
 
 fn sample_bone(part: Part, is_large: Bool) -> Bone {

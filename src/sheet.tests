@@ -1,7 +1,7 @@
 import ./puzzle
 
 test "a row has a dot for just the pair that's struck" {
-  hall = puzzle.generate(1, 6).museum
+  hall = puzzle.generate(1, 6).hall
   for bone in 0..48 {
     for stand in 0..6 {
       rows = page(Set.of([Pair { bone, stand }]), hall).last_items(8)

@@ -43,9 +43,9 @@ fn pick_apart(choices: [List<u64>]) -> List<u64>? {
 }
 
 // Returns the lines that take the hall apart, and mount it in this way.
-pub fn commands(seen: Screen, hall: [Skeleton]) -> List<Text> {
+pub fn commands(seen: Screen, solution: [Skeleton]) -> List<Text> {
   var lines = seen.bones.map(bone => "detach {bone.number}")
-  for at, skeleton in hall {
+  for at, skeleton in solution {
     for number in skeleton { lines.push("attach {number} to {seen.species[at].letter}") }
   }
 

@@ -2,7 +2,7 @@
 import unicode
 import unicode/wrapping
 import ./anatomy { Bone, BoneId }
-import ./museum { Stand }
+import ./hall { Stand }
 import ./pairs { Pair }
 import ./sizes { Share, SizeRange }
 

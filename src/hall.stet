@@ -13,7 +13,8 @@ pub type Refusal =
   | different_parts(BoneId, BoneId)
   | nothing_to_do
 
-pub type Museum {
+// The museum's hall, with its stands and its bench.
+pub type Hall {
   pub readonly crate: Frozen<List<Bone>>,
   pub readonly stand_count: Size,
   pub readonly places: List<Place>,
@@ -49,22 +50,22 @@ fn can_rest(crate: [Bone], stand_count: Size, bone: Bone, place: Place) -> Bool 
   }
 }
 
-pub spec fn has_same_bones(a: Museum, b: Museum) -> Bool {
+pub spec fn has_same_bones(a: Hall, b: Hall) -> Bool {
   identical(a.crate, b.crate) and a.stand_count == b.stand_count
 }
 
 // Every bone begins on the bench.
-pub fn Museum.new(take crate: List<Bone>, stand_count: Size) -> Museum {
+pub fn Hall.new(take crate: List<Bone>, stand_count: Size) -> Hall {
   places = List.filled(crate.size, Place.bench)
-  Museum { crate: Frozen.of(crate), stand_count, places }
+  Hall { crate: Frozen.of(crate), stand_count, places }
 }
 
 // Returns the same hall with every bone loose on the bench.
-pub fn Museum.emptied(self) -> Museum {
-  Museum { ..self, places: List.filled(@crate.size, Place.bench) }
+pub fn Hall.emptied(self) -> Hall {
+  Hall { ..self, places: List.filled(@crate.size, Place.bench) }
 }
 
-pub fn Museum.occupant(self, place: Place, part: Part) -> BoneId? {
+pub fn Hall.occupant(self, place: Place, part: Part) -> BoneId? {
   for id, each in @places {
     if each == place and @crate[id].part == part { return id }
   }
@@ -73,16 +74,16 @@ pub fn Museum.occupant(self, place: Place, part: Part) -> BoneId? {
 }
 
 // No bone is more than two joints from its spine.
-pub spec fn Museum.stand_under(self, id: Int) -> Stand? {
+pub spec fn Hall.stand_under(self, id: Int) -> Stand? {
   if @below(@below(@places.get(id) else :bench)) is :stand(stand) { stand } else { none }
 }
 
-spec fn Museum.below(self, place: Place) -> Place {
+spec fn Hall.below(self, place: Place) -> Place {
   if place is :socket(holder) { @places.get(holder) else :bench } else { place }
 }
 
 // Returns none if the bone is on the bench, alone or in a limb.
-pub fn Museum.stand_of(self, id: BoneId) -> Stand? {
+pub fn Hall.stand_of(self, id: BoneId) -> Stand? {
   require id < @crate.size
   claim result == @stand_under(id)
 
@@ -99,7 +100,7 @@ pub fn Museum.stand_of(self, id: BoneId) -> Stand? {
   if place is :stand(stand) { stand } else { none }
 }
 
-pub fn Museum.skeleton(self, stand: Stand) -> List<BoneId> {
+pub fn Hall.skeleton(self, stand: Stand) -> List<BoneId> {
   claim every id in result { id < @crate.size and @stand_under(id) == stand }
   claim every id in 0..@crate.size {
     if @stand_under(id) == stand { result.has(id) }
@@ -113,7 +114,7 @@ pub fn Museum.skeleton(self, stand: Stand) -> List<BoneId> {
   ids
 }
 
-pub fn Museum.bones_of(self, part: Part) -> List<BoneId> {
+pub fn Hall.bones_of(self, part: Part) -> List<BoneId> {
   claim every id in result { id < @crate.size and @crate[id].part == part }
   claim every id, bone in @crate {
     if bone.part == part { result.has(id) }
@@ -123,7 +124,7 @@ pub fn Museum.bones_of(self, part: Part) -> List<BoneId> {
 }
 
 // A spine goes on the stand itself, and any other part on the bone there that it hangs from.
-pub spec fn Museum.is_place_for(self, part: Part, stand: Stand, place: Place) -> Bool {
+pub spec fn Hall.is_place_for(self, part: Part, stand: Stand, place: Place) -> Bool {
   match place {
     :bench => false
     :stand(each) => part is :spine and each == stand
@@ -133,7 +134,7 @@ pub spec fn Museum.is_place_for(self, part: Part, stand: Stand, place: Place) ->
 }
 
 // Returns where this part goes on a stand, or none if the bone that would hold it is missing.
-pub fn Museum.place_for(self, part: Part, stand: Stand) -> Place? {
+pub fn Hall.place_for(self, part: Part, stand: Stand) -> Place? {
   claim if result is some(place) { @is_place_for(part, stand, place) }
   claim every place: Place {
     if @is_place_for(part, stand, place) { result == place }
@@ -144,26 +145,26 @@ pub fn Museum.place_for(self, part: Part, stand: Stand) -> Place? {
 }
 
 // The bone would fit there, if nothing were in its way.
-pub spec fn Museum.would_hold(self, place: Place, id: Int) -> Bool {
+pub spec fn Hall.would_hold(self, place: Place, id: Int) -> Bool {
   @crate.get(id) is some(bone) and is_held(@crate, @stand_count, bone, place)
 }
 
 // It's somewhere else now, it fits the place, and no bone of its kind is there.
-pub spec fn Museum.can_move_limb(self, id: Int, place: Place) -> Bool {
+pub spec fn Hall.can_move_limb(self, id: Int, place: Place) -> Bool {
   @would_hold(place, id) and @places[id] != place and every other, held_by in @places {
     if held_by == place and place != :bench { @crate[other].part != @crate[id].part }
   }
 }
 
 // It isn't a bare bone on the bench already.
-pub spec fn Museum.can_detach_bone(self, id: Int) -> Bool {
+pub spec fn Hall.can_detach_bone(self, id: Int) -> Bool {
   0 <= id < @crate.size
     and (@places[id] != :bench
       or any place in @places { place is :socket(holder) and holder == id })
 }
 
 // They're the same part, and each fits where the other is.
-pub spec fn Museum.are_exchangeable(self, a: Int, b: Int) -> Bool {
+pub spec fn Hall.are_exchangeable(self, a: Int, b: Int) -> Bool {
   0 <= a < @crate.size
     and 0 <= b < @crate.size
     and a != b
@@ -172,12 +173,12 @@ pub spec fn Museum.are_exchangeable(self, a: Int, b: Int) -> Bool {
     and @would_hold(@places[a], b)
 }
 
-pub spec fn Museum.can_swap_limbs(self, a: Int, b: Int) -> Bool {
+pub spec fn Hall.can_swap_limbs(self, a: Int, b: Int) -> Bool {
   @are_exchangeable(a, b) and (@places[a] != :bench or @places[b] != :bench)
 }
 
 // Each also has to take all that hangs from the other.
-pub spec fn Museum.can_swap_bones(self, a: BoneId, b: BoneId) -> Bool {
+pub spec fn Hall.can_swap_bones(self, a: BoneId, b: BoneId) -> Bool {
   @are_exchangeable(a, b)
     and (@can_detach_bone(a) or @can_detach_bone(b))
     and every id, place in @places {
@@ -187,26 +188,26 @@ pub spec fn Museum.can_swap_bones(self, a: BoneId, b: BoneId) -> Bool {
 }
 
 // These say what holds the bone `each` after a move.
-pub spec fn Museum.after_move_limb(self, id: Int, place: Place, each: Int) -> Place? {
+pub spec fn Hall.after_move_limb(self, id: Int, place: Place, each: Int) -> Place? {
   if each == id { place } else { @places.get(each) }
 }
 
-pub spec fn Museum.after_detach_bone(self, id: BoneId, each: Int) -> Place? {
+pub spec fn Hall.after_detach_bone(self, id: BoneId, each: Int) -> Place? {
   if each == id or @places.get(each) == Place.socket(id) { Place.bench } else { @places.get(each) }
 }
 
-pub spec fn Museum.after_swap_limbs(self, a: Int, b: Int, each: Int) -> Place? {
+pub spec fn Hall.after_swap_limbs(self, a: Int, b: Int, each: Int) -> Place? {
   @places.get(if each == a { b } else if each == b { a } else { each })
 }
 
-pub spec fn Museum.after_swap_bones(self, a: BoneId, b: BoneId, each: Int) -> Place? {
+pub spec fn Hall.after_swap_bones(self, a: BoneId, b: BoneId, each: Int) -> Place? {
   if @places.get(each) == Place.socket(a) { return Place.socket(b) }
   if @places.get(each) == Place.socket(b) { return Place.socket(a) }
   @after_swap_limbs(a, b, each)
 }
 
 // Moves a bone, with all that hangs from it.
-pub fn Museum.move_limb(edit self, id: BoneId, place: Place) {
+pub fn Hall.move_limb(edit self, id: BoneId, place: Place) {
   require id < @crate.size
   claim if fails { identical(self, old self) }
   claim @crate == old @crate
@@ -225,7 +226,7 @@ pub fn Museum.move_limb(edit self, id: BoneId, place: Place) {
 }
 
 // Puts one bone on the bench. Whatever hung from it comes loose, and goes there too.
-pub fn Museum.detach_bone(edit self, id: BoneId) {
+pub fn Hall.detach_bone(edit self, id: BoneId) {
   require id < @crate.size
   claim if fails { identical(self, old self) }
   claim @crate == old @crate
@@ -240,7 +241,7 @@ pub fn Museum.detach_bone(edit self, id: BoneId) {
 }
 
 // Exchanges two bones, each with all that hangs from it.
-pub fn Museum.swap_limbs(edit self, a: BoneId, b: BoneId) {
+pub fn Hall.swap_limbs(edit self, a: BoneId, b: BoneId) {
   require a < @crate.size and b < @crate.size
   claim if fails { identical(self, old self) }
   claim @crate == old @crate
@@ -256,7 +257,7 @@ pub fn Museum.swap_limbs(edit self, a: BoneId, b: BoneId) {
 }
 
 // Exchanges two bones, and leaves what hung from them on the skeletons that it was on.
-pub fn Museum.swap_bones(edit self, a: BoneId, b: BoneId) {
+pub fn Hall.swap_bones(edit self, a: BoneId, b: BoneId) {
   require a < @crate.size and b < @crate.size
   claim if fails { identical(self, old self) }
   claim @crate == old @crate
@@ -285,7 +286,7 @@ pub fn Museum.swap_bones(edit self, a: BoneId, b: BoneId) {
 }
 
 // Makes a move that changes several joints, if all of them fit.
-fn Museum.rearrange(edit self, take places: List<Place>) {
+fn Hall.rearrange(edit self, take places: List<Place>) {
   proved require is_uncrowded(@crate, places)
 
   if places == @places { fail Refusal.nothing_to_do }
