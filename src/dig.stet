@@ -3,9 +3,9 @@ part dig_proof
 
 import random { Rng }
 import ./anatomy { Bone, Length, Part, Shape, Socket, Stain, hangs_from }
+import ./arrangements { Arrangement, belong_together, has_part }
 import ./hall { Stand }
 import ./notes { Note, is_true_of }
-import ./rivals { belong_together, has_part }
 import ./sizes { Share }
 
 pub type BeastCount = Int where 3 <= it <= 6
@@ -13,7 +13,7 @@ pub type BeastCount = Int where 3 <= it <= 6
 pub data Beast { name: Text, size: Int, facts: List<Note> }
 
 // The crate is sorted by part, and shuffled within each, so a bone's number gives nothing away.
-pub data Dig { beasts: List<Beast>, crate: List<Bone>, owners: List<Stand> }
+pub data Dig { beasts: List<Beast>, crate: List<Bone>, owners: Arrangement }
 
 // Each beast's own bones make a whole skeleton, and every fact about it is true of them all.
 pub spec fn is_truthful(dig: Dig) -> Bool {

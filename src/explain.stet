@@ -1,12 +1,12 @@
 // Puts a skeleton's verdict, or the reason that a pair is ruled out, into words.
 import ./anatomy { Bone, BoneId }
+import ./arrangements { is_ruled_out }
 import ./hall { Stand }
 import ./notebook
 import ./notes { Species }
 import ./pairs { Pair }
 import ./puzzle { Puzzle }
 import ./reasons { Obstacle, Reason }
-import ./rivals { is_ruled_out }
 import ./sizes { Measurement }
 import ./wording { bone_name, capitalized, paragraph, range_text, stand_letter }
 

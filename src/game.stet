@@ -2,6 +2,7 @@
 part game_proof
 
 import ./anatomy { Bone, BoneId, Part }
+import ./arrangements { has_part, is_winning_arrangement, is_ruled_out }
 import ./command { Command, Mistake, Move, Verb }
 import ./explain
 import ./hints { Extent }
@@ -11,8 +12,7 @@ import ./notebook
 import ./notes { Species }
 import ./outline
 import ./pairs { Pair }
-import ./puzzle { Puzzle, is_fair, is_restored, wears_wrongly }
-import ./rivals { has_part, is_restoration, is_ruled_out }
+import ./puzzle { Puzzle, is_fair, is_winning_hall, wears_wrongly }
 import ./rounds { Rulings }
 import ./sheet
 import ./wording { bone_name, capitalized, pair_name, paragraph, stand_letter }
@@ -28,17 +28,15 @@ pub type Game {
   claim is_fair(@puzzle)
   claim every earlier in @history { has_same_bones(earlier, @puzzle.hall) }
   claim every pair in @struck { @is_on_sheet(pair) }
-  // The game never goes on past a hall that's restored.
-  claim @is_over or not is_restored(@puzzle.species, @puzzle.hall)
-  claim @is_over or every earlier in @history { not is_restored(@puzzle.species, earlier) }
+  // The game never goes on past a winning hall.
+  claim @is_over or not is_winning_hall(@puzzle.species, @puzzle.hall)
+  claim @is_over or every earlier in @history { not is_winning_hall(@puzzle.species, earlier) }
   // The evidence and the answer never change.
   claim every method {
     identical(@puzzle.species, old @puzzle.species)
       and @puzzle.owners == old @puzzle.owners
       and has_same_bones(@puzzle.hall, old @puzzle.hall)
   }
-
-spec fn Game.is_won(self) -> Bool { is_restored(@puzzle.species, @puzzle.hall) }
 
 spec fn Game.is_on_sheet(self, pair: Pair) -> Bool {
   pair.is_within(@puzzle.hall.crate.size, @puzzle.species.size)
@@ -109,7 +107,7 @@ const rules = "A skeleton passes when it has every part, its stains could come f
   + "bone that another one needs."
 
 pub fn Game.new(take puzzle: Puzzle) -> Game {
-  proved require is_fair(puzzle) and not is_restored(puzzle.species, puzzle.hall)
+  proved require is_fair(puzzle) and not is_winning_hall(puzzle.species, puzzle.hall)
   claim identical(result.puzzle, puzzle) and result.history.is_empty() and not result.is_over
 
   Game { puzzle }
@@ -146,12 +144,18 @@ pub fn Game.respond(edit self, line: Str) -> List<Text> {
     every pair in @struck { @puzzle.hall.stand_under(pair.bone) != pair.stand }
   }
 
-  // The game ends when the hall is restored or the player quits, and at no other time.
-  claim if not old @is_over { @is_over == (@is_won() or parsed returns some(:quit)) }
-
-  // The answer closes with the ending if the hall is restored. Otherwise there's no ending.
+  // The game ends when the player wins or quits, and at no other time.
   claim if not old @is_over {
-    if @is_won() { closes_with(result, @ending()) } else { Game.ending never called }
+    @is_over == (is_winning_hall(@puzzle.species, @puzzle.hall) or parsed returns some(:quit))
+  }
+
+  // The answer closes with the ending if the player has won. Otherwise there's no ending.
+  claim if not old @is_over {
+    if is_winning_hall(@puzzle.species, @puzzle.hall) {
+      closes_with(result, @ending())
+    } else {
+      Game.ending never called
+    }
   }
 
   typed = command.parse(line, @puzzle.hall) catch e { return paragraph(@mistake_text(e)) }
@@ -184,7 +188,7 @@ spec fn closes_with(lines: [Text], last: [Text]) -> Bool {
 fn Game.play(edit self, move: Move) -> List<Text> {
   proved require command.is_within(move, @puzzle.hall)
   claim has_played(old self, move, self)
-  claim @is_over == (old @is_over or @is_won())
+  claim @is_over == (old @is_over or is_winning_hall(@puzzle.species, @puzzle.hall))
 
   before = copy @puzzle.hall
   apply(edit @puzzle.hall, move, @struck) catch e {
@@ -195,7 +199,7 @@ fn Game.play(edit self, move: Move) -> List<Text> {
   }
 
   @history.push(before)
-  if not @puzzle.is_solved() { return @show_changes(before) }
+  if not @puzzle.is_won() { return @show_changes(before) }
 
   @is_over = true
   @show_changes(before) + [""] + @ending()
@@ -349,7 +353,7 @@ fn Game.report(self, stand: Stand) -> List<Text> {
 
 fn Game.ending(self) -> List<Text> {
   // What this says is true.
-  proved require @is_won()
+  proved require is_winning_hall(@puzzle.species, @puzzle.hall)
   proved require every id in 0..@puzzle.hall.crate.size { not wears_wrongly(@puzzle, id) }
 
   hall = @puzzle.hall

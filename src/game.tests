@@ -127,10 +127,10 @@ test "any line is answered without control characters" (line: Text) {
   expect game.say(line).char_list().all(c => not c.is_unsafe_to_print())
 }
 
-test "the moves in the proof restore the sample" {
+test "the moves in the proof win the sample" {
   var game = Game(swapped_heads())
   _ = game.respond("swap 1 2")
-  expect game.restored_hall().skeleton(0) == [0, 2, 4, 6, 8, 10, 12, 14]
+  expect game.winning_hall().skeleton(0) == [0, 2, 4, 6, 8, 10, 12, 14]
 }
 
 // Most of these are legal, and some leave bones on the bench or stands empty.

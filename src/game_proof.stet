@@ -1,19 +1,19 @@
 // Why every game can be won, whatever has been played so far.
 part of game
 
-// The program never calls this. It's the proof: these moves are all accepted, and restore the hall.
-pub fn Game.restored_hall(self) -> Hall {
-  claim succeeds and is_restored(@puzzle.species, result)
+// The program never calls this. It's the proof: these moves are all accepted, and win.
+pub fn Game.winning_hall(self) -> Hall {
+  claim succeeds and is_winning_hall(@puzzle.species, result)
   claim never panics
   claim terminates
 
   @hall_for(@puzzle.owners)
 }
 
-// Any restoration can be mounted, and wins. So a pair that isn't ruled out can be won with.
+// Any winning arrangement can be mounted. So a pair that isn't ruled out can be won with.
 fn Game.hall_for(self, owners: [Stand]) -> Hall {
-  proved require is_restoration(@puzzle.hall.crate, @puzzle.species, owners)
-  claim succeeds and is_restored(@puzzle.species, result)
+  proved require is_winning_arrangement(@puzzle.hall.crate, @puzzle.species, owners)
+  claim succeeds and is_winning_hall(@puzzle.species, result)
   claim succeeds and every id, owner in owners { result.stand_under(id) == owner }
   claim never panics
   claim terminates
@@ -32,7 +32,7 @@ fn Game.hall_for(self, owners: [Stand]) -> Hall {
     }
   }
 
-  proof puzzle.restoration_is_restored(@puzzle.species, hall, owners)
+  proof puzzle.arrangement_wins_as_hall(@puzzle.species, hall, owners)
   hall
 }
 
@@ -59,7 +59,7 @@ spec fn is_rebuilt_to(hall: Hall, owners: [Stand], part: Int, next: Int) -> Bool
 }
 
 proof fn next_bone_fits(hall: Hall, species: [Species], owners: [Stand], id: BoneId) {
-  require hall.stand_count == species.size and is_restoration(hall.crate, species, owners)
+  require hall.stand_count == species.size and is_winning_arrangement(hall.crate, species, owners)
   require id < hall.crate.size and is_rebuilt_to(hall, owners, Int(hall.crate[id].part), id)
   claim is_legal(:attach(id, :stand(owners[id])), hall, Set())
 

@@ -3,6 +3,9 @@ part puzzle_proof
 
 import random { Rng }
 import ./anatomy { BoneId, Part }
+import ./arrangements {
+  Arrangement, belong_together, has_part, is_winning_arrangement, is_ruled_out, settles_skulls,
+}
 import ./dig { BeastCount, Dig, pick }
 import ./hall { Hall, Place, Stand }
 import ./notes { Note, Species, permits }
@@ -10,7 +13,7 @@ import ./pairs { Pair }
 import ./rivals { Placement }
 import ./verdict { Verdict }
 
-pub data Puzzle { species: List<Species>, owners: List<Stand>, hall: Hall }
+pub data Puzzle { species: List<Species>, owners: Arrangement, hall: Hall }
 
 // The notes begin with the proportions of each species' spine and this many other parts.
 const opening_proportions = 3
@@ -24,8 +27,8 @@ const jumbles_per_dig = 20
 // The true owners agree with all of the evidence, and no other owner of a skull does.
 pub spec fn is_fair(puzzle: Puzzle) -> Bool {
   puzzle.hall.stand_count == puzzle.species.size
-    and rivals.is_restoration(puzzle.hall.crate, puzzle.species, puzzle.owners)
-    and rivals.settles_skulls(puzzle.hall.crate, puzzle.species, puzzle.owners)
+    and is_winning_arrangement(puzzle.hall.crate, puzzle.species, puzzle.owners)
+    and settles_skulls(puzzle.hall.crate, puzzle.species, puzzle.owners)
 }
 
 // This bone is a skull, and is mounted on a beast that isn't its owner.
@@ -59,14 +62,15 @@ spec fn is_mounted(hall: Hall, stand: Stand, part: Part) -> Bool {
   any id, bone in hall.crate { hall.stand_under(id) == stand and bone.part == part }
 }
 
-// No bone is left over, and every skeleton is sound. This is what it takes to win.
-pub spec fn is_restored(species: [Species], hall: Hall) -> Bool {
+// No bone is left over, and every skeleton is sound. This is the rule that `is_won` is checked
+// against. It's `is_winning_arrangement` said of a hall, as puzzle_proof.stet shows.
+pub spec fn is_winning_hall(species: [Species], hall: Hall) -> Bool {
   every id in 0..hall.crate.size { hall.stand_under(id) is not none }
     and every stand, each in species { is_sound(each, hall, stand) }
 }
 
 pub fn generate(seed: u32, beast_count: BeastCount) -> Puzzle {
-  // The crate can be restored, and the evidence leaves each skull exactly one possible owner.
+  // The puzzle can be won, and the evidence leaves each skull exactly one possible owner.
   claim is_fair(result) and result.species.size == beast_count
 
   // Every bone begins on a skeleton.
@@ -76,7 +80,7 @@ pub fn generate(seed: u32, beast_count: BeastCount) -> Puzzle {
   claim any id in 0..result.hall.crate.size { wears_wrongly(result, id) }
 
   // So there's something to do.
-  claim not is_restored(result.species, result.hall)
+  claim not is_winning_hall(result.species, result.hall)
 
   var rng = random.new(seed)
   loop {
@@ -84,7 +88,7 @@ pub fn generate(seed: u32, beast_count: BeastCount) -> Puzzle {
     species = write_notes(edit rng, found) else continue
     for _ in 0..jumbles_per_dig {
       made = Puzzle { species, owners: found.owners, hall: jumble(edit rng, found) }
-      proof restored_has_right_heads(made)
+      proof winner_has_right_heads(made)
       if made.shows_a_wrong_head() { return made }
     }
   }
@@ -96,8 +100,8 @@ fn write_notes(edit rng: Rng, found: Dig) -> List<Species>? {
   proved require dig.is_truthful(found)
   claim if result is some(noted) {
     noted.size == found.beasts.size
-      and rivals.is_restoration(found.crate, noted, found.owners)
-      and rivals.settles_skulls(found.crate, noted, found.owners)
+      and is_winning_arrangement(found.crate, noted, found.owners)
+      and settles_skulls(found.crate, noted, found.owners)
   }
 
   var species = found.beasts.map(beast => opening_notes(edit rng, beast))
@@ -218,8 +222,8 @@ pub fn Puzzle.verdict(self, stand: Stand) -> Verdict {
   verdict.judge(@species[stand], @hall.crate, skeleton)
 }
 
-pub fn Puzzle.is_solved(self) -> Bool {
-  claim result == is_restored(@species, @hall)
+pub fn Puzzle.is_won(self) -> Bool {
+  claim result == is_winning_hall(@species, @hall)
 
   // Nobody wins with a bone left over.
   claim if result {
@@ -238,6 +242,6 @@ pub fn Puzzle.is_solved(self) -> Bool {
     if not @verdict(stand).passes() { return false }
   }
 
-  proof restored_has_right_heads(self)
+  proof winner_has_right_heads(self)
   true
 }

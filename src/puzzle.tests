@@ -2,7 +2,7 @@ import crc
 
 test "a puzzle begins with every bone mounted, and a wrong head" (seed: u32, count: BeastCount) {
   puzzle = generate(seed, count)
-  expect not puzzle.is_solved()
+  expect not puzzle.is_won()
   for stand in 0..count {
     expect puzzle.hall.skeleton(stand).map(id => puzzle.hall.crate[id].part) == Part.all
   }
@@ -17,12 +17,12 @@ test "a puzzle is won by giving every bone to its owner" (seed: u32, count: Beas
   }
 
   for id, stand in puzzle.owners {
-    expect not puzzle.is_solved()
+    expect not puzzle.is_won()
     place = puzzle.hall.place_for(puzzle.hall.crate[id].part, stand) else panic("no holder")
     puzzle.hall.move_limb(id, place)
   }
 
-  expect puzzle.is_solved()
+  expect puzzle.is_won()
 }
 
 test "the first screen explains a wrong head by its size" (seed: u32) {
@@ -78,11 +78,11 @@ test "a rival passes on every stand, and each note that's offered rules it out" 
     puzzle.hall.move_limb(each.bone, place)
   }
 
-  expect puzzle.is_solved()
+  expect puzzle.is_won()
   for (stand, note) in refutations(found, species, rival) {
     var amended = copy puzzle
     amended.species[stand].add(note)
-    expect not amended.is_solved()
+    expect not amended.is_won()
   }
 }
 

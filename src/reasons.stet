@@ -2,10 +2,10 @@
 part reasons_proof
 
 import ./anatomy { Bone, BoneId, Part, bones_of, hangs_from, joins }
+import ./arrangements { Arrangement, has_part, is_winning_arrangement, is_ruled_out }
 import ./hall { Stand }
 import ./notes { Remark, Species, goes_against }
 import ./pairs { Pair }
-import ./rivals { has_part, is_restoration, is_ruled_out }
 import ./sizes { SizeRange }
 import ./verdict { suits }
 

@@ -12,8 +12,8 @@ pub proof fn reason_suffices(crate: [Bone], species: [Species], pair: Pair, reas
 
   claim is_ruled_out(crate, species, pair)
 
-  prove every owners: List<Stand> {
-    if is_restoration(crate, species, owners) { owners.get(pair.bone) != pair.stand }
+  prove every owners: Arrangement {
+    if is_winning_arrangement(crate, species, owners) { owners.get(pair.bone) != pair.stand }
   } by {
     if reason is not :trial { reason_excludes(crate, species, pair, reason, owners) }
   }
@@ -27,7 +27,7 @@ proof fn reason_excludes(
   owners: [Stand],
 ) {
   require has_ids(crate) and is_true(crate, species, pair, reason)
-  require reason is not :trial and is_restoration(crate, species, owners)
+  require reason is not :trial and is_winning_arrangement(crate, species, owners)
   require every other: Pair {
     if rests_on(pair, reason, other) { owners.get(other.bone) != other.stand }
   }

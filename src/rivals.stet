@@ -2,7 +2,10 @@
 // some other beast than its own, or one that has a given pair.
 part rivals_proof
 
-import ./anatomy { Bone, BoneId, Part, hangs_from, joins }
+import ./anatomy { Bone, BoneId, Part }
+import ./arrangements {
+  Arrangement, are_ruled_out, has_part, is_winning_arrangement, is_ruled_out, settles_skulls,
+}
 import ./hall { Stand }
 import ./notes { Species, permits }
 import ./pairs { Pair }
@@ -15,56 +18,6 @@ pub data Placement { bone: BoneId, part: Part, stand: Stand, sizes: SizeRange? }
 // Every bone needs an owner, and every stand needs each part.
 type Need = owner(BoneId) | part(Stand, Part)
 
-// Giving each bone to `owners[id]` makes whole skeletons that agree with all of the evidence.
-pub spec fn is_restoration(crate: [Bone], species: [Species], owners: [Stand]) -> Bool {
-  owners.size == crate.size
-    and every id, stand in owners { stand < species.size and permits(species[stand], crate[id]) }
-    and every stand in 0..species.size, part: Part { has_part(crate, owners, stand, part) }
-    and every a in 0..crate.size, b in 0..crate.size {
-      if a != b and owners[a] == owners[b] { belong_together(crate[a], crate[b]) }
-    }
-    and every stand in 0..species.size {
-      any size: Int {
-        every id in 0..crate.size {
-          if owners[id] == stand { verdict.suits(species[stand], crate[id], size) }
-        }
-      }
-    }
-}
-
-pub spec fn has_part(crate: [Bone], owners: [Stand], stand: Int, part: Part) -> Bool {
-  any id, bone in crate {
-    owners.get(id) is some(owner) and owner == stand and bone.part == part
-  }
-}
-
-pub spec fn belong_together(a: Bone, b: Bone) -> Bool {
-  a.part != b.part
-    and Int(a.stain) - Int(b.stain) <= 1
-    and if hangs_from(a.part, b.part) { joins(a, b) } else { true }
-}
-
-pub spec fn settles_skulls(crate: [Bone], species: [Species], owners: [Stand]) -> Bool {
-  every other: List<Stand> {
-    if is_restoration(crate, species, other) {
-      every id, bone in crate {
-        if bone.part == :skull { other.get(id) == owners.get(id) }
-      }
-    }
-  }
-}
-
-// No restoration has this bone on this skeleton.
-pub spec fn is_ruled_out(crate: [Bone], species: [Species], pair: Pair) -> Bool {
-  every owners: List<Stand> {
-    if is_restoration(crate, species, owners) { owners.get(pair.bone) != pair.stand }
-  }
-}
-
-pub spec fn are_ruled_out(crate: [Bone], species: [Species], known: Set<Pair>) -> Bool {
-  every pair in known { is_ruled_out(crate, species, pair) }
-}
-
 // Returns none if the evidence leaves each skull no owner but the one in `owners`.
 pub fn find_rival(crate: [Bone], species: [Species], owners: [Stand]) -> List<Placement>? {
   require owners.size == crate.size
@@ -74,9 +27,9 @@ pub fn find_rival(crate: [Bone], species: [Species], owners: [Stand]) -> List<Pl
   needs = all_needs(crate.size, species.size)
   var dead_ends = List.filled(needs.size, 0)
   for id, bone in crate {
-    invariant every other: List<Stand> {
+    invariant every other: Arrangement {
       every earlier in 0..id {
-        if crate[earlier].part == :skull and is_restoration(crate, species, other) {
+        if crate[earlier].part == :skull and is_winning_arrangement(crate, species, other) {
           other.get(earlier) == owners.get(earlier)
         }
       }
@@ -85,31 +38,31 @@ pub fn find_rival(crate: [Bone], species: [Species], owners: [Stand]) -> List<Pl
     if bone.part != :skull { continue }
     others = options.filter(option => option.bone != id or option.stand != owners[id])
     if search(crate, others, needs, edit dead_ends) is some(rival) { return rival }
-    prove every other: List<Stand> {
-      if is_restoration(crate, species, other) { other.get(id) == owners.get(id) }
+    prove every other: Arrangement {
+      if is_winning_arrangement(crate, species, other) { other.get(id) == owners.get(id) }
     } by {
-      restoration_completes(crate, species, others, needs, other)
+      arrangement_completes(crate, species, others, needs, other)
     }
   }
 
   none
 }
 
-// Returns each bone's stand in a restoration that has this pair, if there is one. Leaving out the
+// Returns a winning arrangement that has this pair, if there is one. Leaving out the
 // pairs that are known to be ruled out only makes the search quicker.
-pub fn find_restoration(
+pub fn find_with_pair(
   crate: [Bone],
   species: [Species],
   ruled_out: Set<Pair>,
   pair: Pair,
-) -> List<Stand>? {
+) -> Arrangement? {
   require pair.bone < crate.size
   claim if result is none and are_ruled_out(crate, species, ruled_out) {
     is_ruled_out(crate, species, pair)
   }
 
   claim if result is some(owners) {
-    is_restoration(crate, species, owners) and owners[pair.bone] == pair.stand
+    is_winning_arrangement(crate, species, owners) and owners[pair.bone] == pair.stand
   }
 
   options = allowed_placements(crate, species).filter(option => {
@@ -119,23 +72,23 @@ pub fn find_restoration(
 
   needs = all_needs(crate.size, species.size)
   var dead_ends = List.filled(needs.size, 0)
-  prove every owners: List<Stand> {
+  prove every owners: Arrangement {
     if are_ruled_out(crate, species, ruled_out)
-        and is_restoration(crate, species, owners)
+        and is_winning_arrangement(crate, species, owners)
         and owners.get(pair.bone) == pair.stand {
       completes(crate, options, needs, owners)
     }
   } by {
-    restoration_completes(crate, species, options, needs, owners)
+    arrangement_completes(crate, species, options, needs, owners)
   }
 
   found = try search(crate, options, needs, edit dead_ends)
   stands = stands_in(found, crate.size)
-  proof solution_is_restoration(crate, species, found, stands)
+  proof found_placements_win(crate, species, found, stands)
   stands
 }
 
-fn stands_in(found: [Placement], bone_count: Size) -> List<Stand> {
+fn stands_in(found: [Placement], bone_count: Size) -> Arrangement {
   claim result.size == bone_count and every id, stand in result { offers(found, id, stand) }
 
   List.filled_by(bone_count, id => {
@@ -188,7 +141,7 @@ fn search(
   edit dead_ends: List<Int>,
 ) -> List<Placement>? {
   claim if result is none {
-    every owners: List<Stand> { not completes(crate, options, needs, owners) }
+    every owners: Arrangement { not completes(crate, options, needs, owners) }
   }
 
   claim if result is some(found) {
@@ -200,7 +153,7 @@ fn search(
   need = most_pressing(crate.size, options, needs, dead_ends) else return []
   for at, choice in options {
     // No way to meet the needs makes one of the choices that have been tried.
-    invariant every owners: List<Stand> {
+    invariant every owners: Arrangement {
       every tried in options[..at] {
         if tried.meets(need) and chooses(owners, tried) {
           not completes(crate, options, needs, owners)
@@ -216,7 +169,7 @@ fn search(
     }
 
     // What was pruned is of no use to owners that make this choice.
-    prove every owners: List<Stand> {
+    prove every owners: Arrangement {
       if chooses(owners, choice) { not completes(crate, options, needs, owners) }
     }
   }

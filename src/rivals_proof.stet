@@ -1,4 +1,4 @@
-// Why the search can't miss a restoration, and why what it finds is one.
+// Why the search can't miss a winning arrangement, and why what it finds is one.
 part of rivals
 
 // These owners are a way to meet the needs from among the options.
@@ -40,15 +40,15 @@ spec fn is_in_range(need: Need, bone_count: Int, stand_count: Int) -> Bool {
   }
 }
 
-// A restoration is among the answers that the search looks for.
-proof fn restoration_completes(
+// A winning arrangement is among the answers that the search looks for.
+proof fn arrangement_completes(
   crate: [Bone],
   species: [Species],
   options: [Placement],
   needs: [Need],
   owners: [Stand],
 ) {
-  require is_restoration(crate, species, owners)
+  require is_winning_arrangement(crate, species, owners)
   require every option in options { is_genuine(crate, species, option) }
   require every need in needs { is_in_range(need, crate.size, species.size) }
   claim if every id, stand in owners { offers(options, id, stand) } {
@@ -75,7 +75,7 @@ proof fn need_is_met(
   owners: [Stand],
   need: Need,
 ) {
-  require is_restoration(crate, species, owners)
+  require is_winning_arrangement(crate, species, owners)
   require every option in options { is_genuine(crate, species, option) }
   require every id, stand in owners { offers(options, id, stand) }
   require is_in_range(need, crate.size, species.size)
@@ -97,7 +97,7 @@ spec fn all_coexist(crate: [Bone], found: [Placement]) -> Bool {
   }
 }
 
-proof fn solution_is_restoration(
+proof fn found_placements_win(
   crate: [Bone],
   species: [Species],
   found: [Placement],
@@ -106,7 +106,7 @@ proof fn solution_is_restoration(
   require all_coexist(crate, found) and every each in found { is_genuine(crate, species, each) }
   require every stand in 0..species.size, part: Part { is_met(found, :part(stand, part)) }
   require owners.size == crate.size and every id, stand in owners { offers(found, id, stand) }
-  claim is_restoration(crate, species, owners)
+  claim is_winning_arrangement(crate, species, owners)
 
   prove every each in found { chooses(owners, each) }
 

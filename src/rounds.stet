@@ -2,16 +2,17 @@
 part rounds_proof
 
 import ./anatomy { Bone }
+import ./arrangements { is_ruled_out }
 import ./notes { Species }
 import ./pairs { Pair }
 import ./reasons { Reason, is_true, rests_on }
-import ./rivals { is_ruled_out }
+import ./rivals
 
 pub data Ruling { round: Int, reason: Reason }
 
 pub type Rulings = Map<Pair, Ruling>
 
-// The pairs that have a ruling are just those that no restoration has.
+// The pairs that have a ruling are just those that no winning arrangement has.
 pub spec fn are_exact(crate: [Bone], species: [Species], rulings: Rulings) -> Bool {
   every pair: Pair {
     rulings.has(pair)
@@ -44,7 +45,7 @@ pub fn rule_out(crate: [Bone], species: [Species]) -> Rulings {
       undecided.filter_map(pair => (pair, try reasons.find(crate, species, earlier, pair)))
     if found.is_empty() {
       // One winning arrangement clears all of its pairs, and that takes no round.
-      if rivals.find_restoration(crate, species, earlier, lowest) is some(owners) {
+      if rivals.find_with_pair(crate, species, earlier, lowest) is some(owners) {
         undecided.retain(pair => owners[pair.bone] != pair.stand)
         continue
       }
