@@ -2,7 +2,7 @@
 part game_proof
 
 import ./anatomy { Bone, BoneId, Part }
-import ./arrangements { has_part, is_winning_arrangement, is_ruled_out }
+import ./arrangements { has_part, is_ruled_out, is_winning_arrangement }
 import ./command { Command, Mistake, Move, Verb }
 import ./explain
 import ./hints { Extent }

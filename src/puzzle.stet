@@ -4,13 +4,13 @@ part puzzle_proof
 import random { Rng }
 import ./anatomy { BoneId, Part }
 import ./arrangements {
-  Arrangement, belong_together, has_part, is_winning_arrangement, is_ruled_out, settles_skulls,
+  Arrangement, belong_together, has_part, is_ruled_out, is_winning_arrangement, settles_skulls,
 }
 import ./dig { BeastCount, Dig, pick }
 import ./hall { Hall, Place, Stand }
 import ./notes { Note, Species, permits }
 import ./pairs { Pair }
-import ./rivals { Placement }
+import ./search
 import ./verdict { Verdict }
 
 pub data Puzzle { species: List<Species>, owners: Arrangement, hall: Hall }
@@ -95,6 +95,7 @@ pub fn generate(seed: u32, beast_count: BeastCount) -> Puzzle {
 }
 
 // Adds one true note after another, each of which rules out a rival, until there's no rival left.
+// Which rival the search finds first decides the next note, and so is part of what a seed means.
 // Returns none if the beasts are so alike that no note rules one out.
 fn write_notes(edit rng: Rng, found: Dig) -> List<Species>? {
   proved require dig.is_truthful(found)
@@ -105,7 +106,7 @@ fn write_notes(edit rng: Rng, found: Dig) -> List<Species>? {
   }
 
   var species = found.beasts.map(beast => opening_notes(edit rng, beast))
-  while rivals.find_rival(found.crate, species, found.owners) is some(rival) {
+  while search.find_rival(found.crate, species, found.owners) is some(rival) {
     // Only true facts are noted, so no note can rule out the true owners.
     invariant species.size == found.beasts.size
       and every stand, each in species { notes_only_facts(each, found.beasts[stand]) }
@@ -131,14 +132,18 @@ fn opening_notes(edit rng: Rng, beast: dig.Beast) -> Species {
 }
 
 // Lists the facts that would fail one of the rival's skeletons if they were in the notes.
-fn refutations(found: Dig, species: [Species], rival: [Placement]) -> List<(Stand, Note)> {
+fn refutations(found: Dig, species: [Species], rival: [Stand]) -> List<(Stand, Note)> {
   claim every (stand, note) in result {
     stand < found.beasts.size and found.beasts[stand].facts.has(note)
   }
 
   var refuting = List<(Stand, Note)>()
   for stand, beast in found.beasts {
-    skeleton = rival.filter(each => each.stand == stand).map(each => each.bone)
+    var skeleton = List<BoneId>()
+    for id, owner in rival {
+      if owner == stand { skeleton.push(id) }
+    }
+
     for fact in beast.facts {
       var amended = copy species[stand]
       amended.add(fact)

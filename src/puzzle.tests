@@ -69,13 +69,13 @@ test "a rival passes on every stand, and each note that's offered rules it out" 
   var rng = random.new(seed)
   found = dig.excavate(edit rng, count)
   species = found.beasts.map(beast => opening_notes(edit rng, beast))
-  rival = rivals.find_rival(found.crate, species, found.owners) else return
-  expect rival.any(each => each.part == :skull and each.stand != found.owners[each.bone])
+  rival = search.find_rival(found.crate, species, found.owners) else return
+  expect any id, bone in found.crate { bone.part == :skull and rival[id] != found.owners[id] }
 
   var puzzle = Puzzle { species, owners: found.owners, hall: Hall(found.crate, count) }
-  for each in rival.sorted_by(each => each.bone) {
-    place = puzzle.hall.place_for(each.part, each.stand) else panic("no holder")
-    puzzle.hall.move_limb(each.bone, place)
+  for id, stand in rival {
+    place = puzzle.hall.place_for(found.crate[id].part, stand) else panic("no holder")
+    puzzle.hall.move_limb(id, place)
   }
 
   expect puzzle.is_won()
@@ -123,6 +123,6 @@ test "notes stop being added as soon as the skulls are settled" (seed: u32) {
   expect added.is_empty() or added.any(last => {
     var earlier = copy opening
     for (stand, note) in added.filter(other => other != last) { earlier[stand].add(note) }
-    rivals.find_rival(found.crate, earlier, found.owners) is not none
+    search.find_rival(found.crate, earlier, found.owners) is not none
   })
 }

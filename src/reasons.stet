@@ -2,7 +2,7 @@
 part reasons_proof
 
 import ./anatomy { Bone, BoneId, Part, bones_of, hangs_from, joins }
-import ./arrangements { Arrangement, has_part, is_winning_arrangement, is_ruled_out }
+import ./arrangements { Arrangement, has_part, is_ruled_out, is_winning_arrangement }
 import ./hall { Stand }
 import ./notes { Remark, Species, goes_against }
 import ./pairs { Pair }

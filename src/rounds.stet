@@ -6,7 +6,7 @@ import ./arrangements { is_ruled_out }
 import ./notes { Species }
 import ./pairs { Pair }
 import ./reasons { Reason, is_true, rests_on }
-import ./rivals
+import ./search
 
 pub data Ruling { round: Int, reason: Reason }
 
@@ -45,7 +45,7 @@ pub fn rule_out(crate: [Bone], species: [Species]) -> Rulings {
       undecided.filter_map(pair => (pair, try reasons.find(crate, species, earlier, pair)))
     if found.is_empty() {
       // One winning arrangement clears all of its pairs, and that takes no round.
-      if rivals.find_with_pair(crate, species, earlier, lowest) is some(owners) {
+      if search.find_with_pair(crate, species, earlier, lowest) is some(owners) {
         undecided.retain(pair => owners[pair.bone] != pair.stand)
         continue
       }

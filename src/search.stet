@@ -1,10 +1,14 @@
-// Searches for a way to mount the crate that agrees with the evidence: one that gives a skull to
-// some other beast than its own, or one that has a given pair.
-part rivals_proof
+// Searches for a winning arrangement: one that gives a skull another owner, or has a given pair.
+//
+// The order of this search settles which puzzle a seed makes, since each field note is picked to
+// rule out the first rival that's found. If you change the order of the skulls, options or needs,
+// their scores, or how long dead ends are remembered, every claim will still hold, but seeds will
+// make other puzzles. A test in puzzle.tests catches that.
+part search_proof
 
 import ./anatomy { Bone, BoneId, Part }
 import ./arrangements {
-  Arrangement, are_ruled_out, has_part, is_winning_arrangement, is_ruled_out, settles_skulls,
+  Arrangement, are_ruled_out, has_part, is_ruled_out, is_winning_arrangement, settles_skulls,
 }
 import ./hall { Stand }
 import ./notes { Species, permits }
@@ -13,20 +17,24 @@ import ./sizes { SizeRange }
 import ./verdict
 
 // One bone on one stand, with the body sizes that it would imply there.
-pub data Placement { bone: BoneId, part: Part, stand: Stand, sizes: SizeRange? }
+data Placement { bone: BoneId, part: Part, stand: Stand, sizes: SizeRange? }
 
 // Every bone needs an owner, and every stand needs each part.
 type Need = owner(BoneId) | part(Stand, Part)
 
-// Returns none if the evidence leaves each skull no owner but the one in `owners`.
-pub fn find_rival(crate: [Bone], species: [Species], owners: [Stand]) -> List<Placement>? {
+// `dead_ends` counts how often each need couldn't be met, and carries over from one `find` to the
+// next.
+data Search { options: List<Placement>, needs: List<Need>, dead_ends: List<Int> }
+
+// Returns a rival, which is a winning arrangement that gives some skull another owner than `owners`
+// does. Returns none if there isn't one.
+pub fn find_rival(crate: [Bone], species: [Species], owners: [Stand]) -> Arrangement? {
   require owners.size == crate.size
   claim if result is none { settles_skulls(crate, species, owners) }
 
-  options = allowed_placements(crate, species)
-  needs = all_needs(crate.size, species.size)
-  var dead_ends = List.filled(needs.size, 0)
+  var search = Search(crate, species)
   for id, bone in crate {
+    invariant search.is_set_up_for(crate, species)
     invariant every other: Arrangement {
       every earlier in 0..id {
         if crate[earlier].part == :skull and is_winning_arrangement(crate, species, other) {
@@ -36,20 +44,15 @@ pub fn find_rival(crate: [Bone], species: [Species], owners: [Stand]) -> List<Pl
     }
 
     if bone.part != :skull { continue }
-    others = options.filter(option => option.bone != id or option.stand != owners[id])
-    if search(crate, others, needs, edit dead_ends) is some(rival) { return rival }
-    prove every other: Arrangement {
-      if is_winning_arrangement(crate, species, other) { other.get(id) == owners.get(id) }
-    } by {
-      arrangement_completes(crate, species, others, needs, other)
-    }
+    owned = Pair { bone: id, stand: owners[id] }
+    if search.find(crate, species, pair => pair != owned) is some(rival) { return rival }
   }
 
   none
 }
 
-// Returns a winning arrangement that has this pair, if there is one. Leaving out the
-// pairs that are known to be ruled out only makes the search quicker.
+// Returns a winning arrangement that has this pair, if there is one. Leaving out the pairs that are
+// known to be ruled out only makes the search quicker.
 pub fn find_with_pair(
   crate: [Bone],
   species: [Species],
@@ -65,24 +68,53 @@ pub fn find_with_pair(
     is_winning_arrangement(crate, species, owners) and owners[pair.bone] == pair.stand
   }
 
-  options = allowed_placements(crate, species).filter(option => {
-    (option.bone != pair.bone or option.stand == pair.stand)
-      and not ruled_out.has(Pair { bone: option.bone, stand: option.stand })
+  var search = Search(crate, species)
+  search.find(crate, species, each => {
+    (each.bone != pair.bone or each.stand == pair.stand) and not ruled_out.has(each)
   })
+}
+
+fn Search.new(crate: [Bone], species: [Species]) -> Search {
+  claim result.is_set_up_for(crate, species)
 
   needs = all_needs(crate.size, species.size)
-  var dead_ends = List.filled(needs.size, 0)
-  prove every owners: Arrangement {
-    if are_ruled_out(crate, species, ruled_out)
-        and is_winning_arrangement(crate, species, owners)
-        and owners.get(pair.bone) == pair.stand {
-      completes(crate, options, needs, owners)
-    }
-  } by {
-    arrangement_completes(crate, species, options, needs, owners)
+  dead_ends = List.filled(needs.size, 0)
+  Search { options: allowed_placements(crate, species), needs, dead_ends }
+}
+
+// Returns a winning arrangement that has only pairs that it may use, if there is one.
+fn Search.find(
+  edit self,
+  crate: [Bone],
+  species: [Species],
+  may_use: fn(Pair) -> Bool,
+) -> Arrangement? {
+  proved require @is_set_up_for(crate, species)
+  claim @is_set_up_for(crate, species)
+  claim if result is some(owners) {
+    is_winning_arrangement(crate, species, owners)
+      and every bone, stand in owners { may_use(Pair { bone, stand }) }
   }
 
-  found = try search(crate, options, needs, edit dead_ends)
+  claim if result is none {
+    every owners: Arrangement {
+      if is_winning_arrangement(crate, species, owners) {
+        any bone in 0..crate.size { not may_use(Pair { bone, stand: owners[bone] }) }
+      }
+    }
+  }
+
+  options = @options.filter(option => may_use(Pair { bone: option.bone, stand: option.stand }))
+  prove every owners: Arrangement {
+    if is_winning_arrangement(crate, species, owners)
+        and every bone in 0..crate.size { may_use(Pair { bone, stand: owners[bone] }) } {
+      completes(crate, options, @needs, owners)
+    }
+  } by {
+    arrangement_completes(crate, species, options, @needs, owners)
+  }
+
+  found = try backtrack(crate, options, @needs, edit @dead_ends)
   stands = stands_in(found, crate.size)
   proof found_placements_win(crate, species, found, stands)
   stands
@@ -133,8 +165,8 @@ fn all_needs(bone_count: Size, stand_count: Size) -> List<Need> {
   needs
 }
 
-// Finds placements that meet every need, by backtracking.
-fn search(
+// Finds placements that meet every need.
+fn backtrack(
   crate: [Bone],
   options: [Placement],
   needs: [Need],
@@ -164,7 +196,7 @@ fn search(
     if not choice.meets(need) { continue }
     options_left = options.filter(option => can_coexist(crate, choice, option))
     needs_left = needs.filter(each => not choice.meets(each))
-    if search(crate, options_left, needs_left, edit dead_ends) is some(rest) {
+    if backtrack(crate, options_left, needs_left, edit dead_ends) is some(rest) {
       return rest + [choice]
     }
 
@@ -178,8 +210,7 @@ fn search(
   none
 }
 
-// Picks a need that has few options, and has often been a dead end. Without the second, a search
-// that must fail at the tails tries every way of mounting the arms first, which can take minutes.
+// Picks the first of the needs that have the lowest score.
 fn most_pressing(bone_count: Size, options: [Placement], needs: [Need], dead_ends: [Int]) -> Need? {
   var counts = List.filled(dead_ends.size, 0)
   for option in options {
@@ -189,8 +220,21 @@ fn most_pressing(bone_count: Size, options: [Placement], needs: [Need], dead_end
 
   needs.min_by(need => {
     at = need.position(bone_count)
-    if counts[at] <= 1 { F64(counts[at] - 2) } else { F64(counts[at]) / F64(1 + dead_ends[at]) }
+    score(counts[at], dead_ends[at])
   })
+}
+
+// A need with no option ends this branch at once, and one with a single option takes no guess. So
+// those come first, in that order, and are scored below zero, where no ratio can reach them.
+// Next is a need that has few options, and has often been a dead end. Without the dead ends, a
+// search that must fail at the tails tries every way of mounting the arms first, which can take
+// minutes.
+fn score(option_count: Int, dead_end_count: Int) -> F64 {
+  match option_count {
+    0 => -2.0
+    1 => -1.0
+    else => F64(option_count) / F64(1 + dead_end_count)
+  }
 }
 
 // Returns the need's position in `all_needs`.

@@ -1,5 +1,16 @@
 // Why the search can't miss a winning arrangement, and why what it finds is one.
-part of rivals
+part of search
+
+// The options are just what the notes allow, and the needs are all that there are.
+spec fn Search.is_set_up_for(self, crate: [Bone], species: [Species]) -> Bool {
+  every option in @options { is_genuine(crate, species, option) }
+    and every id in 0..crate.size, stand in 0..species.size {
+      if permits(species[stand], crate[id]) { offers(@options, id, stand) }
+    }
+    and every need in @needs { is_in_range(need, crate.size, species.size) }
+    and every id in 0..crate.size { @needs.has(:owner(id)) }
+    and every stand in 0..species.size, part: Part { @needs.has(:part(stand, part)) }
+}
 
 // These owners are a way to meet the needs from among the options.
 spec fn completes(crate: [Bone], options: [Placement], needs: [Need], owners: [Stand]) -> Bool {

@@ -11,7 +11,7 @@ fn twins() -> List<Bone> {
   }))
 }
 
-fn true_owners() -> List<Stand> { List.filled_by(16, id => id % 2) }
+fn true_owners() -> Arrangement { List.filled_by(16, id => id % 2) }
 
 // Each species is known only by the stain of its spine, and has proportions for these parts.
 fn noted(parts: [Part]) -> List<Species> {
@@ -32,8 +32,7 @@ fn stained_twins() -> List<Bone> {
 
 test "without proportions, a skull that fits could be anyone's" {
   rival = find_rival(stained_twins(), noted([]), true_owners()) else panic("there's a rival")
-  expect rival.map(each => each.bone).sorted() == List.filled_by(16, id => id)
-  expect rival.any(each => each.bone == 4 and each.stand == 1)
+  expect rival.size == 16 and rival[4] == 1
 }
 
 test "proportions for the spine and the skull settle it, though the limbs stay open" {
