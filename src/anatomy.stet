@@ -66,7 +66,8 @@ pub spec fn hangs_from(part: Part, holder: Part) -> Bool {
   }
 }
 
-// A socket takes one kind of part, with one shape of joint. Claims use this, and never `fits`.
+// A socket takes one kind of part, with one shape of joint. This is the rule that `fits` is checked
+// against.
 pub spec fn joins(bone: Bone, holder: Bone) -> Bool {
   hangs_from(bone.part, holder.part)
     and any socket in holder.sockets { socket.part == bone.part and socket.shape == bone.shape }

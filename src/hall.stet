@@ -33,7 +33,8 @@ spec fn is_uncrowded(crate: [Bone], places: [Place]) -> Bool {
   }
 }
 
-// The bench holds any bone, a stand holds only a spine, and a socket holds what joins it.
+// The bench holds any bone, a stand holds only a spine, and a socket holds what joins it. This is
+// the rule that `can_rest` is checked against.
 spec fn is_held(crate: [Bone], stand_count: Int, bone: Bone, place: Place) -> Bool {
   place is :bench
     or (place is :stand(stand) and stand < stand_count and bone.part is :spine)
@@ -73,7 +74,8 @@ pub fn Hall.occupant(self, place: Place, part: Part) -> BoneId? {
   none
 }
 
-// No bone is more than two joints from its spine.
+// The stand that the bone is on. No bone is more than two joints from its spine. This is the rule
+// that `stand_of` is checked against.
 pub spec fn Hall.stand_under(self, id: Int) -> Stand? {
   if @below(@below(@places.get(id) else :bench)) is :stand(stand) { stand } else { none }
 }
@@ -123,7 +125,8 @@ pub fn Hall.bones_of(self, part: Part) -> List<BoneId> {
   anatomy.bones_of(@crate, part)
 }
 
-// A spine goes on the stand itself, and any other part on the bone there that it hangs from.
+// A spine goes on the stand itself, and any other part on the bone there that it hangs from. This
+// is the rule that `place_for` is checked against.
 pub spec fn Hall.is_place_for(self, part: Part, stand: Stand, place: Place) -> Bool {
   match place {
     :bench => false
@@ -143,6 +146,9 @@ pub fn Hall.place_for(self, part: Part, stand: Stand) -> Place? {
   parent = part.parent else return :stand(stand)
   :socket(try @bones_of(parent).first_where(id => @stand_of(id) == stand))
 }
+
+// Each move below has two rules that it's checked against. Its `can_` rule says when it's accepted,
+// and its `after_` rule says where it leaves each bone.
 
 // The bone would fit there, if nothing were in its way.
 pub spec fn Hall.would_hold(self, place: Place, id: Int) -> Bool {

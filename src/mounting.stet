@@ -11,7 +11,8 @@ data Bid { part: Int, has_other_letters: Bool, is_newcomer: Bool, bone: BoneId, 
 
 Bid is Ordered
 
-// The bone has this letter left, and no other.
+// The bone has this letter left, and no other. This is the rule that `only_letter` is checked
+// against.
 spec fn has_just(before: Hall, struck: Set<Pair>, bone: BoneId, stand: Stand) -> Bool {
   stand < before.stand_count and every each in 0..before.stand_count {
     struck.has(Pair { bone, stand: each }) == (each != stand)
@@ -50,6 +51,7 @@ pub spec fn is_placed_by_sheet(before: Hall, struck: Set<Pair>, after: Hall, id:
   }
 }
 
+// This is the rule that `mount` is checked against.
 pub spec fn follows_sheet(before: Hall, struck: Set<Pair>, after: Hall) -> Bool {
   every id in 0..after.crate.size { is_placed_by_sheet(before, struck, after, id) }
 }

@@ -9,12 +9,14 @@ pub type Note = proportion(Part, Share) | remark(Remark)
 
 pub data Species { name: Text, shares: Map<Part, Share> = Map(), remarks: List<Remark> = [] }
 
-// The bone shows the remark to be false of it. Claims use this and `permits`, and never `allows`.
+// The bone shows the remark to be false of it. This is the rule that `Remark.allows` is checked
+// against.
 pub spec fn goes_against(bone: Bone, remark: Remark) -> Bool {
   remark == :never_in(bone.stain)
     or (remark is :jointed(part, shape) and part == bone.part and shape != bone.shape)
 }
 
+// No remark forbids the bone. This is the rule that `Species.allows` is checked against.
 pub spec fn permits(species: Species, bone: Bone) -> Bool {
   not any remark in species.remarks { goes_against(bone, remark) }
 }

@@ -31,7 +31,8 @@ pub spec fn is_fair(puzzle: Puzzle) -> Bool {
     and settles_skulls(puzzle.hall.crate, puzzle.species, puzzle.owners)
 }
 
-// This bone is a skull, and is mounted on a beast that isn't its owner.
+// This bone is a skull, and is mounted on a beast that isn't its owner. This is the rule that
+// `is_wrong_head` follows in code.
 pub spec fn wears_wrongly(puzzle: Puzzle, id: Int) -> Bool {
   puzzle.hall.crate.get(id) is some(bone)
     and bone.part == :skull
@@ -39,7 +40,8 @@ pub spec fn wears_wrongly(puzzle: Puzzle, id: Int) -> Bool {
     and puzzle.owners.get(id) != stand
 }
 
-// The skeleton on this stand is whole, and agrees with all of the evidence.
+// The skeleton on this stand is whole, and agrees with all of the evidence. This is the rule that
+// a stand's `verdict` is checked against.
 spec fn is_sound(species: Species, hall: Hall, stand: Stand) -> Bool {
   crate = hall.crate
   every part: Part { is_mounted(hall, stand, part) }

@@ -13,7 +13,8 @@ pub data SizeRange { smallest: Int, largest: Int }
 
 pub type Sizing = unmeasured | agreed(SizeRange) | clash(small: Measurement, large: Measurement)
 
-// The rule itself: the bone is within its share of an animal of this size.
+// The bone is within its share of an animal of this size. This is the rule that `sizes` is checked
+// against.
 pub spec fn agrees(measurement: Measurement, size: Int) -> Bool {
   measurement.share.low * size <= 100 * measurement.length <= measurement.share.high * size
 }
