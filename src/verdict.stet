@@ -36,30 +36,30 @@ spec fn is_quoted_truly(measurement: Measurement, species: Species, crate: [Bone
 pub fn judge(species: Species, crate: [Bone], skeleton: [BoneId]) -> Verdict {
   require every id in skeleton { id < crate.size }
 
-  // A skeleton passes only when one body size agrees with all its measurements.
-  claim if result.passes() {
-    any size: Int {
-      every id in skeleton { suits(species, crate[id], size) }
-    }
-  }
+  // A skeleton passes exactly when it's whole, its stains touch, the notes allow its bones, and
+  // there's no clash of sizes.
+  claim result.passes()
+    == (result.sizing is not :clash(_, _)
+      and every part: Part {
+        any id in skeleton { crate[id].part == part }
+      }
+      and every a in skeleton, b in skeleton { Int(crate[a].stain) - Int(crate[b].stain) <= 1 }
+      and every id in skeleton { permits(species, crate[id]) })
 
-  // Two bones are blamed only if they're in this skeleton, and no size suits them both.
-  claim if result.sizing is :clash(small, large) {
-    skeleton.has(small.bone) and skeleton.has(large.bone) and every size: Int {
-      not (suits(species, crate[small.bone], size) and suits(species, crate[large.bone], size))
-    }
-  }
-
-  // A clash of sizes never goes unexplained, whatever else is wrong with the skeleton.
+  // So it passes only when one body size agrees with all its measurements. If none does, that's
+  // explained as a clash, whatever else is wrong with the skeleton.
   claim if result.sizing is not :clash(_, _) {
     any size: Int {
       every id in skeleton { suits(species, crate[id], size) }
     }
   }
 
-  // The figures that explain it are those bones' own, and the first implies the smaller animal.
+  // Two bones are blamed for their sizes only if they're in this skeleton, and no size suits them
+  // both: the first always implies the smaller animal. The figures that explain it are their own.
   claim if result.sizing is :clash(small, large) {
-    is_quoted_truly(small, species, crate)
+    skeleton.has(small.bone)
+      and skeleton.has(large.bone)
+      and is_quoted_truly(small, species, crate)
       and is_quoted_truly(large, species, crate)
       and every a: Int, b: Int {
         if suits(species, crate[small.bone], a) and suits(species, crate[large.bone], b) { a < b }
@@ -94,15 +94,6 @@ pub fn judge(species: Species, crate: [Bone], skeleton: [BoneId]) -> Verdict {
   claim every part: Part {
     result.missing.has(part) == every id in skeleton { crate[id].part != part }
   }
-
-  // Nothing else fails a skeleton but a missing part, distant stains or a remark in the notes.
-  claim result.passes()
-    == (result.sizing is not :clash(_, _)
-      and every part: Part {
-        any id in skeleton { crate[id].part == part }
-      }
-      and every a in skeleton, b in skeleton { Int(crate[a].stain) - Int(crate[b].stain) <= 1 }
-      and every id in skeleton { permits(species, crate[id]) })
 
   Verdict {
     missing: Part.all.filter(part => not skeleton.any(id => crate[id].part == part)),
