@@ -2,14 +2,8 @@
 import ./anatomy { BoneId, Part }
 import ./hints { Extent }
 import ./hall { Hall, Stand }
+import ./moves { Move, Target }
 import ./pairs { Pair }
-
-// Whether a move takes along what hangs from the bone.
-pub type Reach = limb | alone
-
-pub type Target = stand(Stand) | bone(BoneId)
-
-pub type Move = swap(BoneId, BoneId, Reach) | detach(BoneId, Reach) | attach(BoneId, Target) | mount
 
 pub type Command =
   | move(Move)
@@ -47,19 +41,9 @@ pub table Verb | usage: Str         | purpose: Str {
   quit         | "quit"             | "give up"
 }
 
-// Every bone and stand that the move names is one of the hall's.
-pub spec fn is_within(move: Move, hall: Hall) -> Bool {
-  match move {
-    :swap(a, b, _) | :attach(a, :bone(b)) => a < hall.crate.size and b < hall.crate.size
-    :detach(id, _) => id < hall.crate.size
-    :attach(id, :stand(onto)) => id < hall.crate.size and onto < hall.stand_count
-    :mount => true
-  }
-}
-
 // Returns none for a blank line.
 pub fn parse(line: Str, hall: Hall) -> Command? {
-  claim if succeeds and result is some(:move(move)) { is_within(move, hall) }
+  claim if succeeds and result is some(:move(move)) { moves.is_within(move, hall) }
   claim if succeeds and result is some(:look(some(at))) { at < hall.stand_count }
   claim if succeeds and result is some(:strike(pair) | :unstrike(pair) | :why(pair)) {
     pair.is_within(hall.crate.size, hall.stand_count)

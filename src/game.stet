@@ -3,10 +3,10 @@ part game_proof
 
 import ./anatomy { Bone, BoneId, Part }
 import ./arrangements { has_part, is_ruled_out, is_winning_arrangement }
-import ./command { Command, Mistake, Move, Verb }
+import ./command { Command, Mistake, Verb }
 import ./explain
 import ./hints { Extent }
-import ./mounting
+import ./moves { Move, is_legal, leads_to }
 import ./hall { Hall, Place, Refusal, Stand, has_same_bones }
 import ./notebook
 import ./notes { Species }
@@ -93,9 +93,6 @@ spec fn has_improved_sheet(before: Game, after: Game) -> Bool {
     and (every pair: Pair { before.is_marked_rightly(pair) }
       or any pair: Pair { after.struck.has(pair) != before.struck.has(pair) })
 }
-
-// The bone that would hold this one isn't on the stand.
-data NoHolder { bone: BoneId, stand: Stand }
 
 const story = "The museum mounted these beasts from one jumbled crate. Every bone fits its socket, "
   + "but at least one beast wears the wrong head. Move the bones until every skeleton passes."
@@ -186,16 +183,13 @@ spec fn closes_with(lines: [Text], last: [Text]) -> Bool {
 }
 
 fn Game.play(edit self, move: Move) -> List<Text> {
-  proved require command.is_within(move, @puzzle.hall)
+  proved require moves.is_within(move, @puzzle.hall)
   claim has_played(old self, move, self)
   claim @is_over == (old @is_over or is_winning_hall(@puzzle.species, @puzzle.hall))
 
   before = copy @puzzle.hall
-  apply(edit @puzzle.hall, move, @struck) catch e {
-    return paragraph(match e {
-      Refusal(refusal) => refusal_text(before.crate, refusal)
-      NoHolder(missing) => no_holder_text(before.crate, missing)
-    })
+  moves.apply(edit @puzzle.hall, move, @struck) catch refusal {
+    return paragraph(refusal_text(before.crate, refusal))
   }
 
   @history.push(before)
@@ -203,64 +197,6 @@ fn Game.play(edit self, move: Move) -> List<Text> {
 
   @is_over = true
   @show_changes(before) + [""] + @ending()
-}
-
-spec fn is_legal(move: Move, hall: Hall, struck: Set<Pair>) -> Bool {
-  match move {
-    :swap(a, b, :limb) => hall.can_swap_limbs(a, b)
-    :swap(a, b, :alone) => hall.can_swap_bones(a, b)
-    :detach(id, :limb) => hall.can_move_limb(id, :bench)
-    :detach(id, :alone) => hall.can_detach_bone(id)
-    :attach(id, :bone(holder)) => hall.can_move_limb(id, :socket(holder))
-    :attach(id, :stand(stand)) => hall.crate.get(id) is some(bone) and any place: Place {
-      hall.is_place_for(bone.part, stand, place) and hall.can_move_limb(id, place)
-    }
-    :mount => not mounting.follows_sheet(hall, struck, hall)
-  }
-}
-
-// Every bone is where the move puts it.
-spec fn leads_to(move: Move, before: Hall, struck: Set<Pair>, after: Hall) -> Bool {
-  every each, now in after.places {
-    match move {
-      :swap(a, b, :limb) => now == before.after_swap_limbs(a, b, each)
-      :swap(a, b, :alone) => now == before.after_swap_bones(a, b, each)
-      :detach(id, :limb) => now == before.after_move_limb(id, :bench, each)
-      :detach(id, :alone) => now == before.after_detach_bone(id, each)
-      :attach(id, :bone(holder)) => now == before.after_move_limb(id, :socket(holder), each)
-      :attach(id, :stand(stand)) => if each == id {
-        before.crate.get(id) is some(bone) and before.is_place_for(bone.part, stand, now)
-      } else {
-        now == before.places.get(each)
-      }
-      :mount => mounting.is_placed_by_sheet(before, struck, after, each)
-    }
-  }
-}
-
-fn apply(edit hall: Hall, move: Move, struck: Set<Pair>) {
-  proved require command.is_within(move, hall)
-  claim never panics
-  claim succeeds == is_legal(move, old hall, struck)
-  claim if succeeds { leads_to(move, old hall, struck, hall) } else { identical(hall, old hall) }
-
-  claim hall.crate == (old hall).crate and hall.stand_count == (old hall).stand_count
-
-  // A bone that's attached to a skeleton ends up on that skeleton.
-  claim if succeeds and move is :attach(id, :stand(stand)) { hall.stand_under(id) == stand }
-
-  match move {
-    :swap(a, b, :limb) => hall.swap_limbs(a, b)
-    :swap(a, b, :alone) => hall.swap_bones(a, b)
-    :detach(id, :limb) => hall.move_limb(id, :bench)
-    :detach(id, :alone) => hall.detach_bone(id)
-    :attach(id, :bone(holder)) => hall.move_limb(id, :socket(holder))
-    :attach(id, :stand(stand)) => {
-      place = hall.place_for(hall.crate[id].part, stand) else fail NoHolder { bone: id, stand }
-      hall.move_limb(id, place)
-    }
-    :mount => mounting.mount(edit hall, struck)
-  }
 }
 
 fn Game.undo(edit self) -> List<Text> {
@@ -396,12 +332,11 @@ fn refusal_text(crate: [Bone], refusal: Refusal) -> Text {
     :misfit(id, :socket(holder)) => explain.misfit(crate, id, holder)
     :misfit(_, _) => panic("only a spine is offered to a stand, and any spine fits")
     :occupied(id) => "{bone_name(crate, id)} is already there. Detach it first, or swap the two."
+    :no_holder(id, stand) => {
+      parent = crate[id].part.parent else panic("a spine needs no holder")
+      "{stand_letter(stand)} has no {parent.name} to hold {bone_name(crate, id)}."
+    }
     :different_parts(a, b) => "{bone_name(crate, a)} and {bone_name(crate, b)} are different parts."
     :nothing_to_do => "that wouldn't change anything."
   })
-}
-
-fn no_holder_text(crate: [Bone], missing: NoHolder) -> Text {
-  parent = crate[missing.bone].part.parent else panic("a spine needs no holder")
-  "{stand_letter(missing.stand)} has no {parent.name} to hold {bone_name(crate, missing.bone)}."
 }

@@ -1,4 +1,5 @@
-// Why every game can be won, whatever has been played so far.
+// Why every game can be won, whatever has been played so far. The moves here are made just as
+// `play` makes them, with the player's own sheet, though only a mount would read it.
 part of game
 
 // The program never calls this. It's the proof: these moves are all accepted, and win.
@@ -19,15 +20,15 @@ fn Game.hall_for(self, owners: [Stand]) -> Hall {
   claim terminates
 
   var hall = copy @puzzle.hall
-  clear_stands(edit hall)
+  clear_stands(edit hall, @struck)
   for at, part in Part.all {
     for id, owner in owners {
       invariant has_same_bones(hall, @puzzle.hall) and is_rebuilt_to(hall, owners, at, id)
 
       if hall.crate[id].part != part { continue }
       spec before = hall
-      proof next_bone_fits(hall, @puzzle.species, owners, id)
-      apply(edit hall, :attach(id, :stand(owner)), Set())
+      proof next_bone_fits(hall, @struck, @puzzle.species, owners, id)
+      moves.apply(edit hall, :attach(id, :stand(owner)), @struck)
       proof others_stay(before, hall, id)
     }
   }
@@ -36,13 +37,13 @@ fn Game.hall_for(self, owners: [Stand]) -> Hall {
   hall
 }
 
-fn clear_stands(edit hall: Hall) {
+fn clear_stands(edit hall: Hall, struck: Set<Pair>) {
   claim succeeds
     and has_same_bones(hall, old hall)
     and every place in hall.places { place == :bench }
 
   for id in 0..hall.crate.size {
-    if hall.places[id] != :bench { apply(edit hall, :detach(id, :limb), Set()) }
+    if hall.places[id] != :bench { moves.apply(edit hall, :detach(id, :limb), struck) }
   }
 }
 
@@ -58,10 +59,16 @@ spec fn is_rebuilt_to(hall: Hall, owners: [Stand], part: Int, next: Int) -> Bool
   }
 }
 
-proof fn next_bone_fits(hall: Hall, species: [Species], owners: [Stand], id: BoneId) {
+proof fn next_bone_fits(
+  hall: Hall,
+  struck: Set<Pair>,
+  species: [Species],
+  owners: [Stand],
+  id: BoneId,
+) {
   require hall.stand_count == species.size and is_winning_arrangement(hall.crate, species, owners)
   require id < hall.crate.size and is_rebuilt_to(hall, owners, Int(hall.crate[id].part), id)
-  claim is_legal(:attach(id, :stand(owners[id])), hall, Set())
+  claim is_legal(:attach(id, :stand(owners[id])), hall, struck)
 
   (part, owner) = (hall.crate[id].part, owners[id])
   if part.parent is some(parent) {

@@ -1,4 +1,4 @@
-// Where each bone is, and the moves that change that.
+// Where each bone is, and the ways to move bones and limbs.
 import ./anatomy { Bone, BoneId, Part, hangs_from, joins }
 
 // A stand's position in the hall, and so its species' position in the notes.
@@ -10,6 +10,7 @@ pub type Place = bench | stand(Stand) | socket(BoneId)
 pub type Refusal =
   | misfit(bone: BoneId, place: Place)
   | occupied(by: BoneId)
+  | no_holder(bone: BoneId, stand: Stand)  // The bone that would hold it isn't on that stand.
   | different_parts(BoneId, BoneId)
   | nothing_to_do
 
