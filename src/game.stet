@@ -1,21 +1,23 @@
 // Answers each line that the player types, with the lines to print.
 part game_proof
 
-import ./anatomy { Bone, BoneId, Part }
+import ./anatomy { BoneId, Part }
 import ./arrangements { has_part, is_ruled_out, is_winning_arrangement }
-import ./command { Command, Mistake, Verb }
+import ./command
 import ./explain
+import ./guide
+import ./hall { Hall, Stand, has_same_bones }
 import ./hints { Extent }
 import ./moves { Move, is_legal, leads_to }
-import ./hall { Hall, Place, Refusal, Stand, has_same_bones }
 import ./notebook
 import ./notes { Species }
 import ./outline
 import ./pairs { Pair }
 import ./puzzle { Puzzle, is_fair, is_winning_hall, wears_wrongly }
+import ./refusals
 import ./rounds { Rulings }
 import ./sheet
-import ./wording { bone_name, capitalized, pair_name, paragraph, stand_letter }
+import ./wording { bone_name, paragraph, stand_letter }
 
 pub type Game {
   puzzle: Puzzle,
@@ -94,15 +96,6 @@ spec fn has_improved_sheet(before: Game, after: Game) -> Bool {
       or any pair: Pair { after.struck.has(pair) != before.struck.has(pair) })
 }
 
-const story = "The museum mounted these beasts from one jumbled crate. Every bone fits its socket, "
-  + "but at least one beast wears the wrong head. Move the bones until every skeleton passes."
-
-const rules = "A skeleton passes when it has every part, its stains could come from one carcass, "
-  + "nothing in it goes against the field notes, and one body size agrees with all its bones. "
-  + "A ? means that the notes don't say, so any length will do. A joint's shape is in parentheses, "
-  + "and a bone only fits a socket of its own shape. Beware: a skeleton can pass while it wears a "
-  + "bone that another one needs."
-
 pub fn Game.new(take puzzle: Puzzle) -> Game {
   proved require is_fair(puzzle) and not is_winning_hall(puzzle.species, puzzle.hall)
   claim identical(result.puzzle, puzzle) and result.history.is_empty() and not result.is_over
@@ -111,11 +104,7 @@ pub fn Game.new(take puzzle: Puzzle) -> Game {
 }
 
 pub fn Game.opening(self) -> List<Text> {
-  advice = paragraph(
-    "Try \"measure skull\", then \"swap\" and two bones' numbers. "
-      + "If you're stuck, type \"hint\". Or type \"help\"."
-  )
-  wording.spaced([paragraph(story), notebook.page(@puzzle.species), @show(_ => true), advice])
+  wording.spaced([guide.story(), notebook.page(@puzzle.species), @show(_ => true), guide.advice()])
 }
 
 pub fn Game.respond(edit self, line: Str) -> List<Text> {
@@ -155,7 +144,10 @@ pub fn Game.respond(edit self, line: Str) -> List<Text> {
     }
   }
 
-  typed = command.parse(line, @puzzle.hall) catch e { return paragraph(@mistake_text(e)) }
+  typed = command.parse(line, @puzzle.hall) catch e {
+    return paragraph(refusals.mistake_text(@puzzle.hall, e))
+  }
+
   if typed is some(:why(_) | :hint(_) | :peek) { @help_count += 1 }
   match typed else return [] {
     :move(move) => @play(move)
@@ -170,7 +162,7 @@ pub fn Game.respond(edit self, line: Str) -> List<Text> {
     :why(pair) => @why(@rulings(), pair)
     :hint(extent) => @hint(extent)
     :peek => paragraph(@photograph())
-    :help => help()
+    :help => guide.help()
     :quit => {
       @is_over = true
       ["The museum opens as it is."]
@@ -189,7 +181,7 @@ fn Game.play(edit self, move: Move) -> List<Text> {
 
   before = copy @puzzle.hall
   moves.apply(edit @puzzle.hall, move, @struck) catch refusal {
-    return paragraph(refusal_text(before.crate, refusal))
+    return paragraph(refusals.move_text(before.crate, refusal))
   }
 
   @history.push(before)
@@ -200,7 +192,7 @@ fn Game.play(edit self, move: Move) -> List<Text> {
 }
 
 fn Game.undo(edit self) -> List<Text> {
-  earlier = @history.pop() else return ["There's no move to take back."]
+  earlier = @history.pop() else return [refusals.nothing_to_undo()]
   undone = replace(edit @puzzle.hall, earlier)
   @show_changes(undone)
 }
@@ -208,12 +200,12 @@ fn Game.undo(edit self) -> List<Text> {
 fn Game.strike(edit self, pair: Pair) -> List<Text> {
   proved require @is_on_sheet(pair)
 
-  if not @struck.add(pair) { return ["{pair_name(pair)} is already struck."] }
+  if not @struck.add(pair) { return [refusals.already_struck(pair)] }
   [@sheet_row(pair.bone)]
 }
 
 fn Game.unstrike(edit self, pair: Pair) -> List<Text> {
-  if not @struck.swap_remove(pair) { return ["{pair_name(pair)} isn't struck."] }
+  if not @struck.swap_remove(pair) { return [refusals.not_struck(pair)] }
   [@sheet_row(pair.bone)]
 }
 
@@ -304,39 +296,4 @@ fn Game.ending(self) -> List<Text> {
   }
 
   lines
-}
-
-fn help() -> List<Text> {
-  rows: List<List<Text>> = Verb.all.map(verb => ["  {verb.usage}", verb.purpose])
-  terms = paragraph(
-    "Name a bone by its number. A limb is a bone with all that hangs from it. "
-      + "A pair is a bone and a skeleton, and is ruled out if you can't win with it."
-  )
-  wording.spaced([paragraph(rules), terms + wording.columns(rows)])
-}
-
-fn Game.mistake_text(self, mistake: Mistake) -> Text {
-  match mistake {
-    :unknown_command => "That isn't a command. Type \"help\" for a list."
-    :usage(verb) => "Type \"{verb.usage}\" to {verb.purpose}."
-    :no_such_part =>
-      "You can measure a {wording.listed(Part.all.map(part => Text(part.name)), "or")}."
-    :no_such_bone => "Name a bone by its number, from 1 to {@puzzle.hall.crate.size}."
-    :no_such_stand =>
-      "Name a skeleton by its letter, from A to {stand_letter(@puzzle.species.size - 1)}."
-  }
-}
-
-fn refusal_text(crate: [Bone], refusal: Refusal) -> Text {
-  capitalized(match refusal {
-    :misfit(id, :socket(holder)) => explain.misfit(crate, id, holder)
-    :misfit(_, _) => panic("only a spine is offered to a stand, and any spine fits")
-    :occupied(id) => "{bone_name(crate, id)} is already there. Detach it first, or swap the two."
-    :no_holder(id, stand) => {
-      parent = crate[id].part.parent else panic("a spine needs no holder")
-      "{stand_letter(stand)} has no {parent.name} to hold {bone_name(crate, id)}."
-    }
-    :different_parts(a, b) => "{bone_name(crate, a)} and {bone_name(crate, b)} are different parts."
-    :nothing_to_do => "that wouldn't change anything."
-  })
 }

@@ -1,11 +1,13 @@
 import random { Rng }
 import ./anatomy { Stain }
+import ./command { Verb }
 import ./dig { BeastCount }
 import ./mounter { Spot }
 import ./reasoner { SeenPair }
 import ./referee
 import ./samples { swapped_heads }
 import ./screen { Saying, Screen }
+import ./wording { pair_name }
 
 fn Game.say(edit self, line: Str) -> Text { @respond(line).join(" ") }
 
