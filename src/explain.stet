@@ -1,4 +1,4 @@
-// Puts a skeleton's verdict, or the reason that a pair is ruled out, into words.
+// Puts into words a skeleton's verdict, the reason that a pair is ruled out, or a photograph.
 import ./anatomy { Bone, BoneId }
 import ./arrangements { is_ruled_out }
 import ./hall { Stand }
@@ -7,6 +7,7 @@ import ./notes { Species }
 import ./pairs { Pair }
 import ./puzzle { Puzzle }
 import ./reasons { Obstacle, Reason }
+import ./rounds { Rulings }
 import ./sizes { Measurement }
 import ./wording { bone_name, capitalized, paragraph, range_text, stand_letter }
 
@@ -55,6 +56,16 @@ fn origin(crate: [Bone], id: BoneId) -> Text {
   "{bone_name(crate, id)} lay in the {crate[id].stain.name} {crate[id].stain.layer}"
 }
 
+pub fn why(puzzle: Puzzle, rulings: Rulings, pair: Pair) -> List<Text> {
+  proved require pair.is_within(puzzle.hall.crate.size, puzzle.species.size)
+  proved require rounds.are_exact(puzzle.hall.crate, puzzle.species, rulings)
+  proved require rounds.are_well_founded(puzzle.hall.crate, puzzle.species, rulings)
+
+  crate = puzzle.hall.crate
+  ruling = rulings.get(pair) else return paragraph(allowed(crate, puzzle.species, pair))
+  ruled_out(crate, puzzle.species, pair, ruling.reason)
+}
+
 pub fn allowed(crate: [Bone], species: [Species], pair: Pair) -> Text {
   // What this says is true.
   proved require not is_ruled_out(crate, species, pair)
@@ -62,7 +73,7 @@ pub fn allowed(crate: [Bone], species: [Species], pair: Pair) -> Text {
   "The evidence allows {bone_name(crate, pair.bone)} on {stand_letter(pair.stand)}."
 }
 
-pub fn ruled_out(crate: [Bone], species: [Species], pair: Pair, reason: Reason) -> List<Text> {
+fn ruled_out(crate: [Bone], species: [Species], pair: Pair, reason: Reason) -> List<Text> {
   // What this says is true.
   proved require is_ruled_out(crate, species, pair)
     and reasons.is_true(crate, species, pair, reason)
@@ -110,4 +121,11 @@ pub fn misfit(crate: [Bone], id: BoneId, holder: BoneId) -> Text {
     else return "{bone_name(crate, holder)} has no socket for {name}."
   "{name} has a {bone.shape.name} joint, and won't fit the {socket.shape.name} socket of "
     + "{bone_name(crate, holder)}."
+}
+
+pub fn photograph(puzzle: Puzzle, shown: BoneId?) -> Text {
+  id = shown else return "Every bone is on its owner."
+  owner = puzzle.owners[id]
+  "An old photograph of the dig shows {bone_name(puzzle.hall.crate, id)} in the "
+    + "{puzzle.species[owner].name} ({stand_letter(owner)})."
 }

@@ -17,7 +17,7 @@ import ./puzzle { Puzzle, is_fair, is_winning_hall, wears_wrongly }
 import ./refusals
 import ./rounds { Rulings }
 import ./sheet
-import ./wording { bone_name, paragraph, stand_letter }
+import ./wording { paragraph, stand_letter }
 
 pub type Game {
   puzzle: Puzzle,
@@ -159,9 +159,9 @@ pub fn Game.respond(edit self, line: Str) -> List<Text> {
     :sheet => sheet.page(@struck, @puzzle.hall)
     :strike(pair) => @strike(pair)
     :unstrike(pair) => @unstrike(pair)
-    :why(pair) => @why(@rulings(), pair)
+    :why(pair) => explain.why(@puzzle, @rulings(), pair)
     :hint(extent) => @hint(extent)
-    :peek => paragraph(@photograph())
+    :peek => @peek()
     :help => guide.help()
     :quit => {
       @is_over = true
@@ -216,16 +216,6 @@ fn Game.sheet_row(self, id: BoneId) -> Text {
 // This takes a few milliseconds, so it's worked out for each request and not kept.
 fn Game.rulings(self) -> Rulings { rounds.rule_out(@puzzle.hall.crate, @puzzle.species) }
 
-fn Game.why(self, rulings: Rulings, pair: Pair) -> List<Text> {
-  proved require @is_on_sheet(pair)
-  proved require rounds.are_exact(@puzzle.hall.crate, @puzzle.species, rulings)
-  proved require rounds.are_well_founded(@puzzle.hall.crate, @puzzle.species, rulings)
-
-  crate = @puzzle.hall.crate
-  ruling = rulings.get(pair) else return paragraph(explain.allowed(crate, @puzzle.species, pair))
-  explain.ruled_out(crate, @puzzle.species, pair, ruling.reason)
-}
-
 fn Game.hint(edit self, extent: Extent) -> List<Text> {
   claim identical(self, Game { ..old self, struck: @struck })
   claim has_improved_sheet(old self, self)
@@ -236,26 +226,17 @@ fn Game.hint(edit self, extent: Extent) -> List<Text> {
       allowed = explain.allowed(hall.crate, @puzzle.species, pair)
       paragraph("{allowed} It's no longer struck.") + @unstrike(pair)
     }
-    :strike(pair) => @why(rulings, pair) + @strike(pair)
+    :strike(pair) => explain.why(@puzzle, rulings, pair) + @strike(pair)
     :strike_round(round) => {
       @struck.extend(round)
       paragraph("Struck {round.size.with_noun("pair", "pairs")}.") + sheet.page(@struck, hall)
     }
-    :nothing_left => paragraph("Nothing more can be ruled out.") + paragraph(@photograph())
+    :nothing_left => paragraph("Nothing more can be ruled out.") + @peek()
   }
 }
 
-// The skulls are the point of the puzzle, so they're given away last.
-fn Game.photograph(self) -> Text {
-  hall = @puzzle.hall
-  parts = Part.all.sorted_by(part => part == :skull)
-  id = parts
-      .flat_map(part => hall.bones_of(part))
-      .first_where(id => hall.stand_of(id) != @puzzle.owners[id])
-    else return "Every bone is on its owner."
-  owner = @puzzle.owners[id]
-  "An old photograph of the dig shows {bone_name(hall.crate, id)} in the "
-    + "{@puzzle.species[owner].name} ({stand_letter(owner)})."
+fn Game.peek(self) -> List<Text> {
+  paragraph(explain.photograph(@puzzle, hints.photographed_bone(@puzzle)))
 }
 
 fn Game.show_changes(self, before: Hall) -> List<Text> {

@@ -7,7 +7,7 @@ import ./reasoner { SeenPair }
 import ./referee
 import ./samples { swapped_heads }
 import ./screen { Saying, Screen }
-import ./wording { pair_name }
+import ./wording { bone_name, pair_name }
 
 fn Game.say(edit self, line: Str) -> Text { @respond(line).join(" ") }
 
@@ -448,7 +448,7 @@ test "every answer to why follows from the printed evidence" (seed: u32, count: 
   findings = reasoner.findings(seen)
   for pair in pairs.all(8 * count, count) {
     (bone, letter) = (seen.bones[pair.bone], seen.species[pair.stand].letter)
-    answer = game.why(rulings, pair)
+    answer = explain.why(game.puzzle, rulings, pair)
     expected = findings.get((bone.number, copy letter))?.answer
       else "The evidence allows {bone.name} on {letter}."
     expect screen.words(answer.join(" ")).join(" ") == expected

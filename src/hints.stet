@@ -1,6 +1,8 @@
-// Chooses what a hint does to the sheet.
+// Chooses what a hint does to the sheet, and which bone a photograph shows.
+import ./anatomy { BoneId, Part }
 import ./hall { Hall }
 import ./pairs { Pair }
+import ./puzzle { Puzzle }
 import ./rounds { Rulings }
 
 pub type Extent = one_pair | whole_round
@@ -37,4 +39,13 @@ pub fn choose(rulings: Rulings, struck: Set<Pair>, hall: Hall, extent: Extent) -
     :whole_round =>
       :strike_round(unstruck.filter(pair => rulings[pair].round == rulings[next].round))
   }
+}
+
+// Returns a bone that isn't on its true owner, if there is one. The skulls are the point of the
+// puzzle, so they're given away last.
+pub fn photographed_bone(puzzle: Puzzle) -> BoneId? {
+  parts = Part.all.sorted_by(part => part == :skull)
+  parts
+    .flat_map(part => puzzle.hall.bones_of(part))
+    .first_where(id => puzzle.hall.stand_of(id) != puzzle.owners[id])
 }
