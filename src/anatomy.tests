@@ -1,6 +1,4 @@
-fn bone(part: Part, shape: Shape, take sockets: List<Socket> = []) -> Bone {
-  Bone { part, shape, sockets, length: 50, stain: :red }
-}
+import ./support/samples { bone }
 
 test "a bone fits a socket only for its own part and shape" {
   neck = bone(:neck, :peg, [Socket { part: :skull, shape: :ball }])

@@ -1,5 +1,5 @@
 import ./puzzle
-import ./samples { swapped_heads }
+import ./support/samples { swapped_heads }
 
 fn typed(line: Str) -> Command? { parse(line, swapped_heads().hall) }
 

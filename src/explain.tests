@@ -1,5 +1,5 @@
-import ./samples { swapped_heads }
 import ./sizes { Share }
+import ./support/samples { swapped_heads }
 
 fn said(puzzle: Puzzle, stand: Stand) -> Text {
   verdict(puzzle, stand).map(line => line.trim()).join(" ")

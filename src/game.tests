@@ -2,11 +2,11 @@ import random { Rng }
 import ./anatomy { Stain }
 import ./command { Verb }
 import ./dig { BeastCount }
-import ./mounter { Spot }
-import ./reasoner { SeenPair }
-import ./referee
-import ./samples { swapped_heads }
-import ./screen { Saying, Screen }
+import ./models/mounter { Spot }
+import ./models/reasoner { SeenPair }
+import ./models/referee
+import ./models/screen { Saying, Screen }
+import ./support/samples { swapped_heads }
 import ./wording { bone_name, pair_name }
 
 fn Game.say(edit self, line: Str) -> Text { @respond(line).join(" ") }

@@ -1,8 +1,5 @@
 import ./anatomy { Shape, Socket }
-
-fn bone(part: Part, shape: Shape, take sockets: List<Socket> = []) -> Bone {
-  Bone { part, shape, sockets, length: 50, stain: :red }
-}
+import ./support/samples { bone }
 
 // Three beasts of a spine, a neck and a skull: 0 3 6, 1 4 7 and 2 5 8. All of the necks fit all of
 // the spines, but the third skull has a joint of its own.

@@ -1,8 +1,8 @@
 // These tests run the real main on a simulated machine.
 import random
 import server/scenarios { run_command }
-import ./screen
-import ./solver
+import ./models/screen
+import ./models/solver
 
 fn with_program(scene: fn()) { scenarios.run(main, autostart: false, scene) }
 

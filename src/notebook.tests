@@ -1,6 +1,6 @@
 import random
 import ./dig
-import ./samples { swapped_heads }
+import ./support/samples { swapped_heads }
 
 test "the notes give a table of proportions, and then the remarks" {
   var species = swapped_heads().species

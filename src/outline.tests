@@ -1,4 +1,4 @@
-import ./samples { swapped_heads }
+import ./support/samples { swapped_heads }
 
 test "a skeleton branches, and shows its empty sockets" {
   var sample = swapped_heads()

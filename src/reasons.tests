@@ -1,5 +1,5 @@
-import ./samples { swapped_heads }
 import ./sizes { Share }
+import ./support/samples { swapped_heads }
 
 // In the sample, the ids of the spines are 0 and 1, the necks 2 and 3, and the tails 14 and 15.
 fn reason(bone: BoneId, stand: Stand, earlier: [(BoneId, Stand)]) -> Reason? {

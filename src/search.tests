@@ -1,17 +1,6 @@
-import ./anatomy { Length, Socket }
+import ./anatomy { Socket }
 import ./sizes { Share }
-
-// Two beasts that are alike, except that every bone of the second is twice as long. A bone's id is
-// twice its part's position, plus its owner.
-fn twins() -> List<Bone> {
-  lengths: List<Length> = [50, 100]
-  Part.all.flat_map(part => lengths.map(length => {
-    sockets = part.children().map(child => Socket { part: child, shape: :ball })
-    Bone { part, shape: :ball, sockets, length, stain: :ochre }
-  }))
-}
-
-fn true_owners() -> Arrangement { List.filled_by(16, id => id % 2) }
+import ./support/samples { twin_owners, twins }
 
 // Each species is known only by the stain of its spine, and has proportions for these parts.
 fn noted(parts: [Part]) -> List<Species> {
@@ -31,23 +20,23 @@ fn stained_twins() -> List<Bone> {
 }
 
 test "without proportions, a skull that fits could be anyone's" {
-  rival = find_rival(stained_twins(), noted([]), true_owners()) else panic("there's a rival")
+  rival = find_rival(stained_twins(), noted([]), twin_owners()) else panic("there's a rival")
   expect rival.size == 16 and rival[4] == 1
 }
 
 test "proportions for the spine and the skull settle it, though the limbs stay open" {
-  expect find_rival(stained_twins(), noted([:skull]), true_owners()) is not none
-  expect find_rival(stained_twins(), noted([:spine, :skull]), true_owners()) is none
+  expect find_rival(stained_twins(), noted([:skull]), twin_owners()) is not none
+  expect find_rival(stained_twins(), noted([:spine, :skull]), twin_owners()) is none
 }
 
 test "whole skeletons that could change stands are a rival" {
-  expect find_rival(twins(), noted(Part.all), true_owners()) is not none
+  expect find_rival(twins(), noted(Part.all), twin_owners()) is not none
 }
 
 test "a skull can be settled through its neck's joint" {
   var crate = stained_twins()
-  expect find_rival(crate, noted([:spine, :neck]), true_owners()) is not none
+  expect find_rival(crate, noted([:spine, :neck]), twin_owners()) is not none
   crate[3].sockets = [Socket { part: :skull, shape: :peg }]
   crate[5].shape = :peg
-  expect find_rival(crate, noted([:spine, :neck]), true_owners()) is none
+  expect find_rival(crate, noted([:spine, :neck]), twin_owners()) is none
 }

@@ -1,5 +1,5 @@
-// Works out what the program should say, from the printed evidence alone. It tries every body size
-// in turn, and calls none of the program.
+// A model of the verdicts and of `measure`, worked out from the printed evidence alone. It tries
+// every body size in turn, and calls none of the program.
 import ./screen { Screen, SeenBone, SeenRemark, SeenSpecies }
 
 // No bone that's dug up implies an animal that's near this size.
@@ -75,11 +75,11 @@ pub fn expect_true_verdicts(seen: Screen) {
 
 // Gives each fault in all its wordings. It has several if bones tie for the furthest apart.
 fn faults(seen: Screen, species: SeenSpecies, bones: [SeenBone]) -> List<List<Text>> {
-  var found = [
+  var found: List<List<Text>> = [
     missing_parts(seen, bones),
     size_clashes(seen, species, bones),
     stain_clashes(seen, bones),
-  ].map(each => each)
+  ]
   for bone in bones {
     remark = broken_remark(species, bone) else continue
     found.push([sentence("{bone.name} goes against the notes. {remark.sentence}")])

@@ -1,4 +1,5 @@
-// Works out what `why` should say, from the printed evidence alone. It calls none of the program.
+// A model of the rounds and of what `why` says, worked out from the printed evidence alone. It
+// calls none of the program.
 import ./referee { sentence, span }
 import ./screen { Screen, SeenBone, SeenSpecies }
 import ./solver

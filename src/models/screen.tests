@@ -1,4 +1,6 @@
-// Reads the evidence back from what's printed, as a player has to. It calls none of the program.
+// A model of the player's reading: it reads the evidence back from what's printed. The other models
+// work from this alone. None of them has a test in it, and none may call the program that it
+// checks.
 
 pub data SeenBone {
   number: Int,

@@ -1,4 +1,5 @@
-// Solves a puzzle from the screen alone, a whole skeleton at a time. It calls none of the program.
+// A model of the search for winning arrangements. It solves a puzzle from the screen alone, a whole
+// skeleton at a time. It calls none of the program.
 import ./referee
 import ./screen { Screen, SeenBone, SeenSpecies }
 

@@ -1,5 +1,5 @@
-// Works out where mount should put each bone, from the printed hall and sheet alone. It fills one
-// socket at a time, from the stand outward, and calls none of the program.
+// A model of where `mount` puts each bone, worked out from the printed hall and sheet alone. It
+// fills one socket at a time, from the stand outward, and calls none of the program.
 import ./screen { Screen, SeenBone }
 
 // A bone's skeleton and the bone that it hangs from. One that lies loose has neither.
