@@ -6,7 +6,7 @@ import ./arrangements { has_part, is_ruled_out, is_winning_arrangement }
 import ./command
 import ./explain
 import ./guide
-import ./hall { Hall, Stand, has_same_bones }
+import ./hall { Hall, Place, Stand, has_same_bones }
 import ./hints { Extent }
 import ./moves { Move, is_legal, leads_to }
 import ./notebook
@@ -20,10 +20,10 @@ import ./sheet
 import ./wording { paragraph, stand_letter }
 
 pub type Game {
-  puzzle: Puzzle,
-  history: List<Hall> = [],   // The hall before each move that hasn't been taken back.
-  struck: Set<Pair> = Set(),  // The pairs that are struck on the sheet, rightly or wrongly.
-  help_count: Int = 0,        // How many times the player has typed why, hint or peek.
+  pub readonly puzzle: Puzzle,
+  pub readonly history: List<Hall> = [],   // The hall before each move that hasn't been taken back.
+  pub readonly struck: Set<Pair> = Set(),  // The pairs that are struck, rightly or wrongly.
+  help_count: Int = 0,                     // How many times the player has typed why, hint or peek.
   pub readonly is_over: Bool = false,
 }
   // Whatever has been played or taken back, the puzzle is still fair.

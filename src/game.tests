@@ -1,15 +1,15 @@
 import random { Rng }
 import ./anatomy { Stain }
-import ./command { Verb }
 import ./dig { BeastCount }
 import ./models/mounter { Spot }
 import ./models/reasoner { SeenPair }
 import ./models/referee
 import ./models/screen { Saying, Screen }
+import ./support/player {
+  every_form, first_number, random_line, read_screen, say, seeded, type_all,
+}
 import ./support/samples { swapped_heads }
 import ./wording { bone_name, pair_name }
-
-fn Game.say(edit self, line: Str) -> Text { @respond(line).join(" ") }
 
 test "swapping the heads wins" {
   var game = Game(swapped_heads())
@@ -28,87 +28,65 @@ test "swapping the heads wins" {
 test "the game isn't won until the last bone is back on" {
   var game = Game(swapped_heads())
   for line in ["detach 3", "detach 6 alone", "attach 5 to 3", "attach 6 to B", "detach 16"] {
-    expect game.say(line).contains("On the bench")
+    expect say(edit game, line).contains("On the bench")
   }
 
-  expect game.say("attach 3 to A").ends_with("A ✓   B ✗") and not game.is_over
-  expect game.say("attach 16 to B").ends_with("in 7 moves.") and game.is_over
+  expect say(edit game, "attach 3 to A").ends_with("A ✓   B ✗") and not game.is_over
+  expect say(edit game, "attach 16 to B").ends_with("in 7 moves.") and game.is_over
 }
 
 test "a move shows only the skeletons that it changed" {
   var game = Game(swapped_heads())
-  answer = game.say("detach 16")
+  answer = say(edit game, "detach 16")
   expect answer.contains("Brumopus") and not answer.contains("Aldrodon")
 }
 
 test "a refused move says why" {
   var game = Game(swapped_heads())
-  expect game.say("swap 15 16")
+  expect say(edit game, "swap 15 16")
     == "Tail 15 has a hinge joint, and won't fit the peg socket of spine 2."
-  expect game.say("attach 5 to A")
+  expect say(edit game, "attach 5 to A")
     == "Horned skull 6 is already there. Detach it first, or swap the two."
-  expect game.say("attach 5 to 15") == "Tail 15 has no socket for domed skull 5."
-  expect game.say("swap 1 3") == "Spine 1 and neck 3 are different parts."
-  expect game.say("swap 1 1") == "That wouldn't change anything."
-  expect game.say("detach 17") == "Name a bone by its number, from 1 to 16."
-  expect game.say("look c") == "Name a skeleton by its letter, from A to B."
+  expect say(edit game, "attach 5 to 15") == "Tail 15 has no socket for domed skull 5."
+  expect say(edit game, "swap 1 3") == "Spine 1 and neck 3 are different parts."
+  expect say(edit game, "swap 1 1") == "That wouldn't change anything."
+  expect say(edit game, "detach 17") == "Name a bone by its number, from 1 to 16."
+  expect say(edit game, "look c") == "Name a skeleton by its letter, from A to B."
   expect game == Game(swapped_heads())
 
   _ = game.respond("detach 3")
-  expect game.say("attach 5 to A") == "A has no neck to hold domed skull 5."
+  expect say(edit game, "attach 5 to A") == "A has no neck to hold domed skull 5."
 }
 
 test "the count at the end leaves out moves that were refused or taken back" {
   var game = Game(swapped_heads())
-  for line in [
+  type_all(edit game, [
     "undo", "swap 15 16", "detach 3", "dance", "hint", "undo", "detach 9", "attach 9 7",
-  ] {
-    _ = game.respond(line)
-  }
+  ])
 
-  expect game.say("swap 5 6")
+  expect say(edit game, "swap 5 6")
     .ends_with("You restored the hall in 3 moves. You asked for help 1 time.")
 }
 
 test "undo takes back moves, and not refusals" {
   var game = Game(swapped_heads())
-  for line in ["detach 3 alone", "swap 15 16", "swap 1 2", "undo", "undo"] {
-    _ = game.respond(line)
-  }
+  type_all(edit game, ["detach 3 alone", "swap 15 16", "swap 1 2", "undo", "undo"])
 
   expect game == Game(swapped_heads())
-  expect game.say("undo") == "There's no move to take back."
+  expect say(edit game, "undo") == "There's no move to take back."
 }
 
 test "a photograph names a skull only when the other bones are right" {
   var game = Game(swapped_heads())
-  expect game.say("peek") == "An old photograph of the dig shows domed skull 5 in the Aldrodon (A)."
+  expect say(edit game, "peek")
+    == "An old photograph of the dig shows domed skull 5 in the Aldrodon (A)."
   _ = game.respond("detach 16")
-  expect game.say("peek") == "An old photograph of the dig shows tail 16 in the Brumopus (B)."
+  expect say(edit game, "peek") == "An old photograph of the dig shows tail 16 in the Brumopus (B)."
 }
 
-type Number = Int where 1 <= it <= 24
-
-fn typed(step: (Verb, Number, Number, Bool)) -> Text {
-  (verb, a, b, is_other_form) = step
-  alike = (a - 1) / 3 * 3 + b % 3 + 1
-  match verb {
-    :swap => "swap {a} {alike} {if is_other_form { "alone" } else { "" }}"
-    :detach => "detach {a} {if is_other_form { "alone" } else { "" }}"
-    :attach if is_other_form => "attach {a} to {b}"
-    :attach => "attach {a} to {stand_letter(b % 3)}"
-    :strike | :unstrike | :why => "{verb.name} {a} {stand_letter(b % 3)}"
-    :hint if is_other_form => "hint all"
-    else => verb.name
-  }
-}
-
-test "whatever is played, the outlines show every bone exactly once" (
-  seed: u8,
-  steps: List<(Verb, Number, Number, Bool)>,
-) {
-  var game = Game(puzzle.generate(seed, 3))
-  for step in steps { _ = game.respond(typed(step)) }
+test "whatever is played, the outlines show every bone exactly once" (seed: u8, choice: u32) {
+  var game = seeded(seed), rng = random.new(choice)
+  for _ in 0..rng.below(100) { _ = game.respond(random_line(edit rng, 3, every_form)) }
   drawn = game.respond("look").filter(line => line.contains(" cm  "))
   expect drawn.size == 24
   for id in 0..24 {
@@ -118,15 +96,15 @@ test "whatever is played, the outlines show every bone exactly once" (
 
 test "a mistake says what to type" {
   var game = Game(swapped_heads())
-  expect game.say("dance") == "That isn't a command. Type \"help\" for a list."
-  expect game.say("undo 2") == "Type \"undo\" to take back a move."
-  expect game.say("measure wing")
+  expect say(edit game, "dance") == "That isn't a command. Type \"help\" for a list."
+  expect say(edit game, "undo 2") == "Type \"undo\" to take back a move."
+  expect say(edit game, "measure wing")
     == "You can measure a spine, neck, skull, arm, claw, leg, foot or tail."
 }
 
 test "any line is answered without control characters" (line: Text) {
   var game = Game(swapped_heads())
-  expect game.say(line).char_list().all(c => not c.is_unsafe_to_print())
+  expect say(edit game, line).char_list().all(c => not c.is_unsafe_to_print())
 }
 
 test "the moves in the proof win the sample" {
@@ -134,20 +112,6 @@ test "the moves in the proof win the sample" {
   _ = game.respond("swap 1 2")
   expect game.winning_hall().skeleton(0) == [0, 2, 4, 6, 8, 10, 12, 14]
 }
-
-// Most of these are legal, and some leave bones on the bench or stands empty.
-fn random_move(edit rng: Rng, beast_count: Int) -> Text {
-  first = rng.below(8) * beast_count + 1
-  (a, b) = (first + rng.below(beast_count), first + rng.below(beast_count))
-  reach = if rng.chance(0.5) { "alone" } else { "" }
-  match rng.below(6) {
-    0 => "detach {a} {reach}"
-    1 | 2 => "attach {a} to {stand_letter(b - first)}"
-    else => "swap {a} {b} {reach}"
-  }
-}
-
-fn Game.seen(edit self) -> Screen { screen.read(@respond("notes") + [""] + @respond("look")) }
 
 fn expect_whole_evidence(seen: Screen, held: Puzzle) {
   expect seen.species.size == held.species.size
@@ -181,11 +145,11 @@ test "every note, joint, length and stain can be read from the screen" (
   seed: u32,
   count: BeastCount,
 ) {
-  var game = Game(puzzle.generate(seed, count)), rng = random.new(seed)
+  var game = seeded(seed, count), rng = random.new(seed)
   expect_whole_evidence(screen.read(game.opening()), game.puzzle)
   for _ in 0..3 {
-    for _ in 0..6 { _ = game.respond(random_move(edit rng, count)) }
-    expect_whole_evidence(game.seen(), game.puzzle)
+    for _ in 0..6 { _ = game.respond(random_line(edit rng, count)) }
+    expect_whole_evidence(read_screen(edit game), game.puzzle)
   }
 }
 
@@ -193,11 +157,11 @@ test "every size and fault that's printed follows from the printed evidence" (
   seed: u32,
   count: BeastCount,
 ) {
-  var game = Game(puzzle.generate(seed, count)), rng = random.new(seed)
+  var game = seeded(seed, count), rng = random.new(seed)
   referee.expect_true_verdicts(screen.read(game.opening()))
   for part in Part.all {
-    for _ in 0..2 { _ = game.respond(random_move(edit rng, count)) }
-    seen = game.seen()
+    for _ in 0..2 { _ = game.respond(random_line(edit rng, count)) }
+    seen = read_screen(edit game)
     referee.expect_true_verdicts(seen)
     table = game.respond("measure {part.name}").last_items(count + 1)
     expect table.map(row => screen.words(row).join(" ")) == referee.measurements(seen, part.name)
@@ -205,13 +169,13 @@ test "every size and fault that's printed follows from the printed evidence" (
 }
 
 test "a move prints the skeletons that it changed, as look does" (seed: u32, count: BeastCount) {
-  var game = Game(puzzle.generate(seed, count)), rng = random.new(seed)
+  var game = seeded(seed, count), rng = random.new(seed)
   for _ in 0..8 {
-    (before, moves) = (game.seen(), game.history.size)
-    answer = game.respond(if rng.chance(0.2) { "undo" } else { random_move(edit rng, count) })
+    (before, moves) = (read_screen(edit game), game.history.size)
+    answer = game.respond(if rng.chance(0.2) { "undo" } else { random_line(edit rng, count) })
     if game.history.size == moves or game.is_over { continue }
 
-    after = game.seen()
+    after = read_screen(edit game)
     var expected = List<Text>()
     for species in after.species {
       changed = after.bones.any(bone => {
@@ -231,7 +195,7 @@ test "a photograph gives the true owner of a misplaced bone, and a skull's only 
   seed: u32,
   count: BeastCount,
 ) {
-  var game = Game(puzzle.generate(seed, count)), rng = random.new(seed)
+  var game = seeded(seed, count), rng = random.new(seed)
   for _ in 0..8 {
     (hall, owners) = (game.puzzle.hall, game.puzzle.owners)
     misplaced =
@@ -242,45 +206,43 @@ test "a photograph gives the true owner of a misplaced bone, and a skull's only 
       "An old photograph of the dig shows {bone_name(hall.crate, id)} in the {owner}."
     })
 
-    expect fair_answers.has(game.say("peek"))
-    _ = game.respond(random_move(edit rng, count))
+    expect fair_answers.has(say(edit game, "peek"))
+    _ = game.respond(random_line(edit rng, count))
     if game.is_over { break }
   }
 }
 
 // A 154 cm spine at 33% and a 70 cm skull at 15% both suit an animal of 466⅔ cm.
 test "bones that clash only in whole centimeters come with that rule" {
-  said = screen.words(Game(puzzle.generate(250, 3)).opening().join(" ")).join(" ")
+  said = screen.words(seeded(250).opening().join(" ")).join(" ")
   expect said.contains("Spine 1 and tusked skull 9 imply animals of different sizes.")
   expect said.contains("Body sizes are whole centimeters")
 }
 
 test "a table with sizes over 1000 cm fits in 80 columns" {
-  var game = Game(puzzle.generate(2574, 6))
+  var game = seeded(2574, 6)
   table = game.respond("measure neck")
   expect table.any(line => line.contains("900-1092"))
   for line in table { expect line.char_count() <= 80 }
 }
 
 test "following the photographs wins, whatever was played before" (seed: u32, count: BeastCount) {
-  var game = Game(puzzle.generate(seed, count)), rng = random.new(seed)
+  var game = seeded(seed, count), rng = random.new(seed)
   for _ in 0..8 {
-    if not game.is_over { _ = game.respond(random_move(edit rng, count)) }
+    if not game.is_over { _ = game.respond(random_line(edit rng, count)) }
   }
 
   // No bone needs a second photograph.
   for _ in 0..8 * count {
     if game.is_over { break }
-    shown = game.say("peek")
+    shown = say(edit game, "peek")
     (number, letter) = (first_number(shown), shown.trim_suffix(").").last_bytes(1))
-    answer = game.say("attach {number} to {letter}")
+    answer = say(edit game, "attach {number} to {letter}")
     if answer.contains("swap the two") { _ = game.respond("swap {number} {first_number(answer)}") }
   }
 
   expect game.is_over
 }
-
-fn first_number(text: Str) -> Int { text.words().filter_map(word => word.to_int())[0] }
 
 test "help gives the rules and every command" {
   var game = Game(swapped_heads())
@@ -289,8 +251,6 @@ test "help gives the rules and every command" {
   expect lines.filter(line => line.starts_with("  ")).map(line => screen.words(line)[0]).join(" ")
     == "swap detach attach mount undo look measure notes sheet strike unstrike why hint peek help quit"
 }
-
-fn seeded(seed: u32, count: BeastCount = 3) -> Game { Game(puzzle.generate(seed, count)) }
 
 test "a pair is struck and restored without comment, even if it's right" {
   var game = seeded(5)
@@ -305,59 +265,58 @@ test "a strike that's mistyped, or would change nothing, is refused" {
   var game = seeded(5)
   _ = game.respond("strike 9 A")
   before = copy game
-  expect game.say("strike 9 A") == "9 A is already struck."
-  expect game.say("unstrike 9 B") == "9 B isn't struck."
-  expect game.say("strike 25 A") == "Name a bone by its number, from 1 to 24."
-  expect game.say("strike 9 D") == "Name a skeleton by its letter, from A to C."
-  expect game.say("unstrike 9").starts_with("Type \"unstrike 9 C\" to ")
-  expect game.say("sheet A").starts_with("Type \"sheet\" to ")
+  expect say(edit game, "strike 9 A") == "9 A is already struck."
+  expect say(edit game, "unstrike 9 B") == "9 B isn't struck."
+  expect say(edit game, "strike 25 A") == "Name a bone by its number, from 1 to 24."
+  expect say(edit game, "strike 9 D") == "Name a skeleton by its letter, from A to C."
+  expect say(edit game, "unstrike 9").starts_with("Type \"unstrike 9 C\" to ")
+  expect say(edit game, "sheet A").starts_with("Type \"sheet\" to ")
   expect game == before
 }
-
-// Returns the answer with one space between its words, however it was wrapped.
-fn Game.ask(edit self, line: Str) -> Text { screen.words(@say(line)).join(" ") }
 
 test "why accounts for each possible partner, whatever was moved or struck" {
   var game = seeded(5)
   if each(false, true) {
-    for line in ["strike 9 A", "swap 7 9"] { _ = game.respond(line) }
+    type_all(edit game, ["strike 9 A", "swap 7 9"])
     expect game.history.size == 1 and game.struck.size == 1
   }
 
-  expect game.ask("why 9 C")
-    == "Spiny skull 9 is ruled out of C. No spine can partner it there: "
-      + "* Spine 1 implies 412-478 cm, but spiny skull 9 implies 274-325 cm. "
-      + "* Spine 2 implies 370-429 cm, but spiny skull 9 implies 274-325 cm. "
-      + "* Spine 3 implies 375-435 cm, but spiny skull 9 implies 274-325 cm."
-  expect game.ask("why 9 B")
-    == "Spiny skull 9 is ruled out of B. No neck can partner it there: "
-      + "* Neck 4 lay in the ochre sand and spiny skull 9 lay in the black shale, "
-      + "and those layers don't touch. "
-      + "* Neck 5 is already ruled out of B. "
-      + "* Spiny skull 9 has a ball joint, and won't fit the hinge socket of neck 6."
-  expect game.ask("why 9 A") == "The evidence allows spiny skull 9 on A."
+  expect game.respond("why 9 C") == [
+    "Spiny skull 9 is ruled out of C. No spine can partner it there:",
+    "  * Spine 1 implies 412-478 cm, but spiny skull 9 implies 274-325 cm.",
+    "  * Spine 2 implies 370-429 cm, but spiny skull 9 implies 274-325 cm.",
+    "  * Spine 3 implies 375-435 cm, but spiny skull 9 implies 274-325 cm.",
+  ]
+  expect game.respond("why 9 B") == [
+    "Spiny skull 9 is ruled out of B. No neck can partner it there:",
+    "  * Neck 4 lay in the ochre sand and spiny skull 9 lay in the black shale, and",
+    "    those layers don't touch.",
+    "  * Neck 5 is already ruled out of B.",
+    "  * Spiny skull 9 has a ball joint, and won't fit the hinge socket of neck 6.",
+  ]
+  expect say(edit game, "why 9 A") == "The evidence allows spiny skull 9 on A."
 }
 
 test "why names a skeleton's last bone, or a bone's last skeleton" {
   var game = seeded(5)
-  expect game.ask("why 1 A")
+  expect say(edit game, "why 1 A")
     == "Spine 1 is ruled out of A. C needs it, since spine 2 and spine 3 are ruled out of C."
-  expect game.ask("why 2 B")
+  expect say(edit game, "why 2 B")
     == "Spine 2 is ruled out of B. Spine 3 has nowhere to go but B, since it's ruled out of A and C."
 }
 
 test "why quotes a field note" {
   var game = seeded(250)
-  expect game.ask("why 7 A")
+  expect say(edit game, "why 7 A")
     .ends_with("It goes against the notes. Every Amblaceras skull hung from a peg joint.")
 }
 
 test "a reason can rest on a trial" {
   var game = seeded(4)
-  expect game.ask("why 2 A")
+  expect say(edit game, "why 2 A")
     == "Spine 2 is ruled out of A. "
       + "Trial shows that with it there, every way of mounting the other bones fails."
-  expect game.ask("why 3 C")
+  expect say(edit game, "why 3 C")
     == "Spine 3 is ruled out of C. A needs it, since spine 1 and spine 2 are ruled out of A."
 }
 
@@ -374,7 +333,7 @@ test "a hint strikes a pair, explains it as why does, and prints its row" {
 
 test "a hint prefers a bone that's mounted, and undo leaves the sheet alone" {
   var game = seeded(5)
-  for line in ["detach 9", "hint", "undo"] { _ = game.respond(line) }
+  type_all(edit game, ["detach 9", "hint", "undo"])
   expect game.struck_names() == ["15 A"] and game.puzzle == seeded(5).puzzle
 }
 
@@ -425,7 +384,7 @@ test "hint all strikes a trial's pair alone" {
 
 test "hints leave a bone every skeleton that it can win on" {
   var game = seeded(5, 6)
-  expect List.filled_by(13, _ => first_number(game.say("hint all"))).sum() == 218
+  expect List.filled_by(13, _ => first_number(say(edit game, "hint all"))).sum() == 218
   expect game.respond("hint all")[0] == "Nothing more can be ruled out."
   expect game.respond("sheet")
     .has("foot   37 .....F  38 AB....  39 ..CDE.  40 ..CDE.  41 ..CDE.  42 AB....")
@@ -433,18 +392,19 @@ test "hints leave a bone every skeleton that it can win on" {
 
 test "the ending counts why, hint and peek, whatever they answered or was undone" {
   var game = Game(swapped_heads())
-  for line in ["help", "strike 1 A", "hint", "hint 2", "detach 3", "hint all", "undo", "undo"] {
-    _ = game.respond(line)
-  }
+  type_all(edit game, [
+    "help", "strike 1 A", "hint", "hint 2", "detach 3", "hint all", "undo", "undo",
+  ])
 
   request = each("why 1 A", "hint", "peek")
   for _ in 0..998 { _ = game.respond(request) }
-  expect game.say("swap 5 6").ends_with("in 1 move. You asked for help 1,000 times.")
+  expect say(edit game, "swap 5 6").ends_with("in 1 move. You asked for help 1,000 times.")
 }
 
 test "every answer to why follows from the printed evidence" (seed: u32, count: BeastCount) {
   var game = seeded(seed, count), rng = random.new(seed)
-  (seen, rulings) = (game.seen(), game.rulings())
+  seen = read_screen(edit game)
+  rulings = rounds.rule_out(game.puzzle.hall.crate, game.puzzle.species)
   findings = reasoner.findings(seen)
   for pair in pairs.all(8 * count, count) {
     (bone, letter) = (seen.bones[pair.bone], seen.species[pair.stand].letter)
@@ -456,7 +416,7 @@ test "every answer to why follows from the printed evidence" (seed: u32, count: 
 
     // Typing the question works out the rounds again, so that's done for only some of the pairs.
     if rng.chance(0.05) {
-      _ = game.respond(random_move(edit rng, count))
+      _ = game.respond(random_line(edit rng, count))
       _ = game.respond("strike {bone.number} {stand_letter(rng.below(count))}")
       expect game.respond("why {bone.number} {letter}") == answer
     }
@@ -465,9 +425,9 @@ test "every answer to why follows from the printed evidence" (seed: u32, count: 
 
 test "hints follow the rounds, whatever is moved or struck" (seed: u32, count: BeastCount) {
   var game = seeded(seed, count), rng = random.new(seed), struck = Set<SeenPair>()
-  findings = reasoner.findings(game.seen())
+  findings = reasoner.findings(read_screen(edit game))
   loop {
-    _ = game.respond(random_move(edit rng, count))
+    _ = game.respond(random_line(edit rng, count))
     if game.is_over { break }
     while rng.chance(0.5) {
       pair: SeenPair = (rng.between(1, 8 * count), "{stand_letter(rng.below(count))}")
@@ -475,14 +435,14 @@ test "hints follow the rounds, whatever is moved or struck" (seed: u32, count: B
       struck.add(pair)
     }
 
-    (seen, is_all) = (game.seen(), rng.chance(0.5))
+    (seen, is_all) = (read_screen(edit game), rng.chance(0.5))
     var by_hand = copy game
     answer = game.respond(if is_all { "hint all" } else { "hint" })
     unstruck = findings.filter((pair, _) => not struck.has(pair))
     earliest = unstruck.map((_, finding) => finding.round).min()
     round = unstruck.filter((_, finding) => finding.round == earliest).keys().sorted()
     if struck.keys().sorted().first_where(pair => not findings.has(pair)) is some(wrong) {
-      expect answer[0].starts_with(by_hand.say("why {wrong.0} {wrong.1}"))
+      expect answer[0].starts_with(say(edit by_hand, "why {wrong.0} {wrong.1}"))
       expect answer[1..] == by_hand.respond("unstrike {wrong.0} {wrong.1}")
       struck.swap_remove(wrong)
     } else if round.is_empty() {
@@ -504,10 +464,6 @@ test "hints follow the rounds, whatever is moved or struck" (seed: u32, count: B
   }
 }
 
-fn Game.type_all(edit self, lines: [Str]) {
-  for line in lines { _ = @respond(line) }
-}
-
 fn after_rounds(rounds: Int, count: BeastCount = 3) -> Game {
   var game = seeded(5, count)
   for _ in 0..rounds { _ = game.respond("hint all") }
@@ -516,14 +472,16 @@ fn after_rounds(rounds: Int, count: BeastCount = 3) -> Game {
 
 // Returns the numbers of the bones that lie on the bench and hang from nothing.
 fn Game.loose(edit self) -> List<Int> {
-  @seen().bones.filter(bone => bone.letter is none and bone.holder is none).map(bone => bone.number)
+  read_screen(edit self).bones
+    .filter(bone => bone.letter is none and bone.holder is none)
+    .map(bone => bone.number)
 }
 
 // Says where each bone is that isn't as it was when seed 5 began, as in "9 loose, 13 on B from 10".
 fn Game.changes(edit self) -> Text {
   var fresh = seeded(5), changed = List<Text>()
-  opening = fresh.seen()
-  for at, bone in @seen().bones {
+  opening = read_screen(edit fresh)
+  for at, bone in read_screen(edit self).bones {
     if (bone.letter, bone.holder) == (opening.bones[at].letter, opening.bones[at].holder) {
       continue
     }
@@ -539,47 +497,48 @@ fn Game.changes(edit self) -> Text {
 
 test "mounting a finished sheet wins in one move, and isn't a request for help" {
   var game = after_rounds(5)
-  expect game.say("mount").ends_with("You restored the hall in 1 move. You asked for help 5 times.")
+  expect say(edit game, "mount")
+    .ends_with("You restored the hall in 1 move. You asked for help 5 times.")
   expect game.is_over
 }
 
 test "mounting an unfinished sheet leaves the doubtful bones on the bench" {
   var game = after_rounds(4)
-  expect game.say("mount").ends_with("A ✗   B ✓   C ✓") and game.loose() == [5, 9]
+  expect say(edit game, "mount").ends_with("A ✗   B ✓   C ✓") and game.loose() == [5, 9]
   _ = game.respond("attach 5 to A")
-  expect game.say("attach 9 to A").contains("You restored the hall in 3 moves.")
+  expect say(edit game, "attach 9 to A").contains("You restored the hall in 3 moves.")
 }
 
 test "a mount that would change nothing is refused, and undo leaves its sheet alone" {
   var game = seeded(5)
-  expect game.say("mount") == "That wouldn't change anything."
-  expect game.say("mount A") == "Type \"mount\" to make the hall follow your sheet."
+  expect say(edit game, "mount") == "That wouldn't change anything."
+  expect say(edit game, "mount A") == "Type \"mount\" to make the hall follow your sheet."
   expect game == seeded(5)
 
   _ = game.respond("strike 9 C")
   before = copy game
-  expect game.say("mount A").starts_with("Type \"mount\"") and game == before
+  expect say(edit game, "mount A").starts_with("Type \"mount\"") and game == before
   _ = game.respond("mount")
   expect game.changes() == "9 loose"
-  expect game.say("mount") == "That wouldn't change anything."
+  expect say(edit game, "mount") == "That wouldn't change anything."
   _ = game.respond("undo")
   expect game == before and game.changes() == "" and game.struck_names() == ["9 C"]
 }
 
 test "mount puts a bone on its last skeleton, or on the bench if it has none" {
   var game = seeded(5)
-  game.type_all(["strike 24 B", "strike 24 C"])
-  expect game.say("mount").contains("It has no tail.")
+  type_all(edit game, ["strike 24 B", "strike 24 C"])
+  expect say(edit game, "mount").contains("It has no tail.")
   expect game.changes() == "23 loose, 24 on A from 2"
 
   game = seeded(5)
-  game.type_all(["strike 24 B", "strike 24 C", "strike 24 A", "mount"])
+  type_all(edit game, ["strike 24 B", "strike 24 C", "strike 24 A", "mount"])
   expect game.changes() == "24 loose"
 }
 
 test "mount exchanges two arms without their claws, and says nothing of wrong strikes" {
   var game = seeded(5), by_hand = seeded(5)
-  game.type_all(["strike 10 A", "strike 10 C", "strike 11 A", "strike 11 B"])
+  type_all(edit game, ["strike 10 A", "strike 10 C", "strike 11 A", "strike 11 B"])
   answer = game.respond("mount")
   expect game.changes() == "10 on B from 3, 11 on C from 1, 13 on B from 10, 14 on C from 11"
   expect answer == by_hand.respond("swap 10 11 alone")
@@ -588,13 +547,13 @@ test "mount exchanges two arms without their claws, and says nothing of wrong st
 
 test "mount puts a bone on the bench if it has nothing to hang from" {
   var game = seeded(5)
-  game.type_all(["strike 5 C", "strike 9 A", "strike 9 B", "mount"])
+  type_all(edit game, ["strike 5 C", "strike 9 A", "strike 9 B", "mount"])
   expect game.changes() == "5 loose, 9 loose"
 }
 
 test "mount takes a bone from the bench without its limb, and undo joins them again" {
   var game = seeded(5)
-  game.type_all(["detach 17", "strike 17 A", "strike 17 B", "mount"])
+  type_all(edit game, ["detach 17", "strike 17 A", "strike 17 B", "mount"])
   expect game.changes() == "21 loose"
   _ = game.respond("undo")
   expect game.changes() == "17 loose, 21 on the bench from 17"
@@ -602,9 +561,9 @@ test "mount takes a bone from the bench without its limb, and undo joins them ag
 
 test "mount follows a finished sheet that leaves some bones several letters" {
   var game = after_rounds(13, 6)
-  expect game.say("mount").ends_with("A ✓   B ✗   C ✓   D ✗   E ✗   F ✓")
+  expect say(edit game, "mount").ends_with("A ✓   B ✗   C ✓   D ✗   E ✗   F ✓")
   expect game.loose() == [22, 25, 39, 42, 43]
-  bones = game.seen().bones
+  bones = read_screen(edit game).bones
   for (letter, numbers) in [
     ("B", "5 7 15 24 30 36 46"),
     ("D", "2 10 14 33 40 48"),
@@ -631,20 +590,20 @@ test "mount follows the printed sheet, whatever is moved or struck" (seed: u32, 
   var game = seeded(seed, count), rng = random.new(seed)
   for _ in 0..rng.below(6) { _ = game.respond("hint all") }
   for _ in 0..4 {
-    for _ in 0..rng.below(5) { _ = game.respond(random_move(edit rng, count)) }
+    for _ in 0..rng.below(5) { _ = game.respond(random_line(edit rng, count)) }
     game.scribble(edit rng, count)
     if game.is_over { break }
 
-    (before, sheet) = (game.seen(), game.respond("sheet"))
+    (before, sheet) = (read_screen(edit game), game.respond("sheet"))
     (unmounted, expected) = (copy game, mounter.spots(before, sheet))
-    answer = game.say("mount")
+    answer = say(edit game, "mount")
     is_refused = spots_on(before) == expected
-    expect spots_on(game.seen()) == expected and game.respond("sheet") == sheet
+    expect spots_on(read_screen(edit game)) == expected and game.respond("sheet") == sheet
     expect (answer == "That wouldn't change anything.") == is_refused
     expect game.history.size == unmounted.history.size + if is_refused { 0 } else { 1 }
     if is_refused or game.is_over { continue }
 
-    expect game.say("mount") == "That wouldn't change anything."
+    expect say(edit game, "mount") == "That wouldn't change anything."
     var undone = copy game
     _ = undone.respond("undo")
     expect undone == unmounted
@@ -665,23 +624,25 @@ test "a sheet that leaves each bone just its owner wins, whatever was moved" (
     if game.puzzle.owners[pair.bone] != pair.stand { _ = game.respond("strike {pair_name(pair)}") }
   }
 
-  for _ in 0..12 { _ = game.respond(random_move(edit rng, count)) }
-  if not game.is_over { expect game.say("mount").contains("You restored the hall") }
+  for _ in 0..12 { _ = game.respond(random_line(edit rng, count)) }
+  if not game.is_over {
+    expect say(edit game, "mount").contains("You restored the hall")
+  }
 }
 
 test "mount benches a misfit without saying why" {
   var game = after_rounds(2)
-  expect game.say("sheet").contains(" 9 A..")
+  expect say(edit game, "sheet").contains(" 9 A..")
   expect game.respond("mount").last() == "Skeletons:  A ✗   B ✓   C ✗"
   expect game.loose() == [9, 11, 13]
-  skull = game.seen().bones[7]
+  skull = read_screen(edit game).bones[7]
   expect skull.letter == "A" and skull.holder == 6
-  expect game.say("mount") == "That wouldn't change anything."
+  expect say(edit game, "mount") == "That wouldn't change anything."
 }
 
 test "mount benches the loser of a tie without saying why" {
   var game = seeded(5), by_hand = seeded(5)
-  game.type_all(["strike 7 A", "strike 7 B", "strike 9 A", "strike 9 B"])
+  type_all(edit game, ["strike 7 A", "strike 7 B", "strike 9 A", "strike 9 B"])
   answer = game.respond("mount")
   expect game.changes() == "7 loose" and answer == by_hand.respond("detach 7")
   expect answer.filter(line => line.contains("implied")).map(line => line[..1]) == ["B"]
@@ -693,23 +654,23 @@ test "mounting a finished sheet may leave bones to attach by hand" {
     expect game.respond("hint all")[0] == "Struck {count} pairs."
   }
 
-  expect game.say("mount").ends_with("A ✗   B ✓   C ✗") and game.loose() == [6, 9, 24]
-  expect game.say("attach 9 to A") == "A has no neck to hold crested skull 9."
-  game.type_all(["detach 4 alone", "attach 4 to A", "attach 9 to A"])
-  game.type_all(["attach 6 to C", "attach 7 to C"])
+  expect say(edit game, "mount").ends_with("A ✗   B ✓   C ✗") and game.loose() == [6, 9, 24]
+  expect say(edit game, "attach 9 to A") == "A has no neck to hold crested skull 9."
+  type_all(edit game, ["detach 4 alone", "attach 4 to A", "attach 9 to A"])
+  type_all(edit game, ["attach 6 to C", "attach 7 to C"])
   expect game.respond("attach 24 to C").last_items(2)
     == ["You restored the hall in 7 moves.", "You asked for help 3 times."]
 }
 
 test "a hint takes back the strikes that follow its own photograph" {
   var game = seeded(10)
-  game.type_all(["hint all", "hint all", "hint all"])
+  type_all(edit game, ["hint all", "hint all", "hint all"])
   photograph = game.respond("hint")
   expect photograph == [
     "Nothing more can be ruled out.",
     "An old photograph of the dig shows neck 4 in the Astropus (A).",
   ]
-  game.type_all(["strike 4 B", "strike 4 C"])
+  type_all(edit game, ["strike 4 B", "strike 4 C"])
   expect game.respond("hint")[0] == "The evidence allows neck 4 on B. It's no longer struck."
   expect game.respond("hint")[0] == "The evidence allows neck 4 on C. It's no longer struck."
   expect game.respond("hint") == photograph
@@ -719,8 +680,9 @@ test "a photograph may name a bone that could stay where it is" {
   var game = seeded(7)
   expect screen.read(game.opening()).species[0].verdict
     == ["✓ Passes, at a body size of 506-540 cm."]
-  expect game.say("why 10 A") == "The evidence allows arm 10 on A."
-  expect game.say("peek") == "An old photograph of the dig shows arm 10 in the Cragotherium (C)."
+  expect say(edit game, "why 10 A") == "The evidence allows arm 10 on A."
+  expect say(edit game, "peek")
+    == "An old photograph of the dig shows arm 10 in the Cragotherium (C)."
 }
 
 test "a head is wrong on the wrong stand, even on its own neck and spine" {
@@ -732,5 +694,5 @@ test "a head is wrong on the wrong stand, even on its own neck and spine" {
       + "The 183 cm spine, as 41-47% of the body, makes that at most 446 cm, "
       + "but the 81 cm skull, as 12-15% of the body, makes that at least 540 cm."
   expect first.marks == "A ✗ B ✗ C ✓ D ✗ E ✗"
-  expect game.say("peek") == "An old photograph of the dig shows spine 1 in the Brumodon (B)."
+  expect say(edit game, "peek") == "An old photograph of the dig shows spine 1 in the Brumodon (B)."
 }

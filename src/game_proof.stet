@@ -85,7 +85,7 @@ proof fn next_bone_fits(
 
 // Moving a bone from the bench takes no bone off a skeleton.
 proof fn others_stay(before: Hall, after: Hall, id: BoneId) {
-  require has_same_bones(before, after) and before.places.get(id) == hall.Place.bench
+  require has_same_bones(before, after) and before.places.get(id) == Place.bench
   require every other, now in after.places { other == id or now == before.places[other] }
   claim every other in 0..before.crate.size {
     if before.stand_under(other) is some(stand) { after.stand_under(other) == stand }
