@@ -5,7 +5,7 @@ import ../dig { BeastCount }
 import ../game { Game }
 import ../models/screen { Screen }
 import ../puzzle
-import ../wording { stand_letter }
+import ../wording { pair_name, stand_letter }
 
 pub fn seeded(seed: u32, count: BeastCount = 3) -> Game { Game(puzzle.generate(seed, count)) }
 
@@ -18,6 +18,11 @@ pub fn type_all(edit game: Game, lines: [Str]) {
 
 pub fn read_screen(edit game: Game) -> Screen {
   screen.read(game.respond("notes") + [""] + game.respond("look"))
+}
+
+// Returns the pairs that are struck, lowest first, as in "9 C".
+pub fn struck_names(game: Game) -> List<Text> {
+  game.struck.keys().sorted().map(pair => pair_name(pair))
 }
 
 pub fn first_number(text: Str) -> Int { text.words().filter_map(word => word.to_int())[0] }
