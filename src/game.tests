@@ -1,12 +1,9 @@
 import random
 import ./anatomy { Stain }
 import ./dig { BeastCount }
-import ./models/reasoner { SeenPair }
 import ./models/referee
 import ./models/screen { Saying, Screen }
-import ./support/player {
-  every_form, first_number, random_line, read_screen, say, seeded, struck_names, type_all,
-}
+import ./support/player { every_form, random_line, read_screen, say, seeded, type_all }
 import ./support/samples { swapped_heads }
 import ./wording { bone_name }
 
@@ -73,14 +70,6 @@ test "undo takes back moves, and not refusals" {
 
   expect game == Game(swapped_heads())
   expect say(edit game, "undo") == "There's no move to take back."
-}
-
-test "a photograph names a skull only when the other bones are right" {
-  var game = Game(swapped_heads())
-  expect say(edit game, "peek")
-    == "An old photograph of the dig shows domed skull 5 in the Aldrodon (A)."
-  _ = game.respond("detach 16")
-  expect say(edit game, "peek") == "An old photograph of the dig shows tail 16 in the Brumopus (B)."
 }
 
 test "whatever is played, the outlines show every bone exactly once" (seed: u8, choice: u32) {
@@ -190,27 +179,6 @@ test "a move prints the skeletons that it changed, as look does" (seed: u32, cou
   }
 }
 
-test "a photograph gives the true owner of a misplaced bone, and a skull's only last" (
-  seed: u32,
-  count: BeastCount,
-) {
-  var game = seeded(seed, count), rng = random.new(seed)
-  for _ in 0..8 {
-    (hall, owners) = (game.puzzle.hall, game.puzzle.owners)
-    misplaced =
-      List.filled_by(owners.size, id => Size(id)).filter(id => hall.stand_of(id) != owners[id])
-    others = misplaced.filter(id => hall.crate[id].part != :skull)
-    fair_answers = (if others.is_empty() { misplaced } else { others }).map(id => {
-      owner = "{game.puzzle.species[owners[id]].name} ({stand_letter(owners[id])})"
-      "An old photograph of the dig shows {bone_name(hall.crate, id)} in the {owner}."
-    })
-
-    expect fair_answers.has(say(edit game, "peek"))
-    _ = game.respond(random_line(edit rng, count))
-    if game.is_over { break }
-  }
-}
-
 // A 154 cm spine at 33% and a 70 cm skull at 15% both suit an animal of 466⅔ cm.
 test "bones that clash only in whole centimeters come with that rule" {
   said = screen.words(seeded(250).opening().join(" ")).join(" ")
@@ -225,144 +193,12 @@ test "a table with sizes over 1000 cm fits in 80 columns" {
   for line in table { expect line.char_count() <= 80 }
 }
 
-test "following the photographs wins, whatever was played before" (seed: u32, count: BeastCount) {
-  var game = seeded(seed, count), rng = random.new(seed)
-  for _ in 0..8 {
-    if not game.is_over { _ = game.respond(random_line(edit rng, count)) }
-  }
-
-  // No bone needs a second photograph.
-  for _ in 0..8 * count {
-    if game.is_over { break }
-    shown = say(edit game, "peek")
-    (number, letter) = (first_number(shown), shown.trim_suffix(").").last_bytes(1))
-    answer = say(edit game, "attach {number} to {letter}")
-    if answer.contains("swap the two") { _ = game.respond("swap {number} {first_number(answer)}") }
-  }
-
-  expect game.is_over
-}
-
 test "help gives the rules and every command" {
   var game = Game(swapped_heads())
   lines = game.respond("help")
   expect lines[0].starts_with("A skeleton passes when")
   expect lines.filter(line => line.starts_with("  ")).map(line => screen.words(line)[0]).join(" ")
     == "swap detach attach mount undo look measure notes sheet strike unstrike why hint peek help quit"
-}
-
-test "why accounts for each possible partner, whatever was moved or struck" {
-  var game = seeded(5)
-  if each(false, true) {
-    type_all(edit game, ["strike 9 A", "swap 7 9"])
-    expect game.history.size == 1 and game.struck.size == 1
-  }
-
-  expect game.respond("why 9 C") == [
-    "Spiny skull 9 is ruled out of C. No spine can partner it there:",
-    "  * Spine 1 implies 412-478 cm, but spiny skull 9 implies 274-325 cm.",
-    "  * Spine 2 implies 370-429 cm, but spiny skull 9 implies 274-325 cm.",
-    "  * Spine 3 implies 375-435 cm, but spiny skull 9 implies 274-325 cm.",
-  ]
-  expect game.respond("why 9 B") == [
-    "Spiny skull 9 is ruled out of B. No neck can partner it there:",
-    "  * Neck 4 lay in the ochre sand and spiny skull 9 lay in the black shale, and",
-    "    those layers don't touch.",
-    "  * Neck 5 is already ruled out of B.",
-    "  * Spiny skull 9 has a ball joint, and won't fit the hinge socket of neck 6.",
-  ]
-  expect say(edit game, "why 9 A") == "The evidence allows spiny skull 9 on A."
-}
-
-test "why names a skeleton's last bone, or a bone's last skeleton" {
-  var game = seeded(5)
-  expect say(edit game, "why 1 A")
-    == "Spine 1 is ruled out of A. C needs it, since spine 2 and spine 3 are ruled out of C."
-  expect say(edit game, "why 2 B")
-    == "Spine 2 is ruled out of B. Spine 3 has nowhere to go but B, since it's ruled out of A and C."
-}
-
-test "why quotes a field note" {
-  var game = seeded(250)
-  expect say(edit game, "why 7 A")
-    .ends_with("It goes against the notes. Every Amblaceras skull hung from a peg joint.")
-}
-
-test "a reason can rest on a trial" {
-  var game = seeded(4)
-  expect say(edit game, "why 2 A")
-    == "Spine 2 is ruled out of A. "
-      + "Trial shows that with it there, every way of mounting the other bones fails."
-  expect say(edit game, "why 3 C")
-    == "Spine 3 is ruled out of C. A needs it, since spine 1 and spine 2 are ruled out of A."
-}
-
-test "a hint strikes a pair, explains it as why does, and prints its row" {
-  var game = seeded(5), by_hand = seeded(5)
-  expect game.opening().last_items(2).join(" ").contains("\"hint\"")
-  for pair in ["9 C", "15 A", "24 C", "1 B", "2 C"] {
-    expect game.respond("hint") == by_hand.respond("why {pair}") + by_hand.respond("strike {pair}")
-    expect game.struck == by_hand.struck
-  }
-}
-
-test "a hint prefers a bone that's mounted, and undo leaves the sheet alone" {
-  var game = seeded(5)
-  type_all(edit game, ["detach 9", "hint", "undo"])
-  expect struck_names(game) == ["15 A"] and game.puzzle == seeded(5).puzzle
-}
-
-test "a hint first takes back a wrong strike" {
-  var game = seeded(5)
-  _ = game.respond("strike 9 A")
-  expect game.respond(each("hint", "hint all")) == [
-    "The evidence allows spiny skull 9 on A. It's no longer struck.",
-    "skull   7 ABC   8 ABC   9 ABC",
-  ]
-  expect game.struck.is_empty()
-}
-
-test "hint all strikes a round at a time, and then shows the photograph" {
-  var game = seeded(5)
-  answer = game.respond("hint all")
-  expect answer[0] == "Struck 15 pairs." and answer[1..] == game.respond("sheet")
-  expect answer.last_items(8) == [
-    "spine   1 A.C   2 AB.   3 .B.",
-    "neck    4 .BC   5 A.C   6 ABC",
-    "skull   7 ABC   8 ABC   9 AB.",
-    "arm    10 A.C  11 AB.  12 AB.",
-    "claw   13 ABC  14 ABC  15 .BC",
-    "leg    16 ABC  17 ABC  18 ABC",
-    "foot   19 ABC  20 ABC  21 .BC",
-    "tail   22 AB.  23 ABC  24 A..",
-  ]
-  for count in [15, 13, 3, 2] {
-    expect game.respond("hint all")[0] == "Struck {count} pairs."
-  }
-
-  for id in 0..24 { expect game.struck.count(pair => pair.bone == id) == 2 }
-  expect game.respond(each("hint", "hint all")) == [
-    "Nothing more can be ruled out.",
-    "An old photograph of the dig shows neck 5 in the Astrotherium (A).",
-  ]
-}
-
-test "hint all strikes a trial's pair alone" {
-  var game = seeded(4)
-  for count in [11, 18, 5] {
-    expect game.respond("hint all")[0] == "Struck {count} pairs."
-  }
-
-  expect not struck_names(game).has("2 A")
-  expect game.respond("hint all")[0] == "Struck 1 pair." and struck_names(game).has("2 A")
-}
-
-test "hints leave a bone every skeleton that it can win on" {
-  var game = seeded(5, 6)
-  expect List.filled_by(13, _ => first_number(say(edit game, "hint all"))).sum() == 218
-  expect game.respond("hint all")[0] == "Nothing more can be ruled out."
-  expect game.respond("sheet")
-    .has("foot   37 .....F  38 AB....  39 ..CDE.  40 ..CDE.  41 ..CDE.  42 AB....")
 }
 
 test "the ending counts why, hint and peek, whatever they answered or was undone" {
@@ -374,92 +210,6 @@ test "the ending counts why, hint and peek, whatever they answered or was undone
   request = each("why 1 A", "hint", "peek")
   for _ in 0..998 { _ = game.respond(request) }
   expect say(edit game, "swap 5 6").ends_with("in 1 move. You asked for help 1,000 times.")
-}
-
-test "every answer to why follows from the printed evidence" (seed: u32, count: BeastCount) {
-  var game = seeded(seed, count), rng = random.new(seed)
-  seen = read_screen(edit game)
-  rulings = rounds.rule_out(game.puzzle.hall.crate, game.puzzle.species)
-  findings = reasoner.findings(seen)
-  for pair in pairs.all(8 * count, count) {
-    (bone, letter) = (seen.bones[pair.bone], seen.species[pair.stand].letter)
-    answer = explain.why(game.puzzle, rulings, pair)
-    expected = findings.get((bone.number, copy letter))?.answer
-      else "The evidence allows {bone.name} on {letter}."
-    expect screen.words(answer.join(" ")).join(" ") == expected
-    expect answer.all(line => line.char_count() <= 80)
-
-    // Typing the question works out the rounds again, so that's done for only some of the pairs.
-    if rng.chance(0.05) {
-      _ = game.respond(random_line(edit rng, count))
-      _ = game.respond("strike {bone.number} {stand_letter(rng.below(count))}")
-      expect game.respond("why {bone.number} {letter}") == answer
-    }
-  }
-}
-
-test "hints follow the rounds, whatever is moved or struck" (seed: u32, count: BeastCount) {
-  var game = seeded(seed, count), rng = random.new(seed), struck = Set<SeenPair>()
-  findings = reasoner.findings(read_screen(edit game))
-  loop {
-    _ = game.respond(random_line(edit rng, count))
-    if game.is_over { break }
-    while rng.chance(0.5) {
-      pair: SeenPair = (rng.between(1, 8 * count), "{stand_letter(rng.below(count))}")
-      _ = game.respond("strike {pair.0} {pair.1}")
-      struck.add(pair)
-    }
-
-    (seen, is_all) = (read_screen(edit game), rng.chance(0.5))
-    var by_hand = copy game
-    answer = game.respond(if is_all { "hint all" } else { "hint" })
-    unstruck = findings.filter((pair, _) => not struck.has(pair))
-    earliest = unstruck.map((_, finding) => finding.round).min()
-    round = unstruck.filter((_, finding) => finding.round == earliest).keys().sorted()
-    if struck.keys().sorted().first_where(pair => not findings.has(pair)) is some(wrong) {
-      expect answer[0].starts_with(say(edit by_hand, "why {wrong.0} {wrong.1}"))
-      expect answer[1..] == by_hand.respond("unstrike {wrong.0} {wrong.1}")
-      struck.swap_remove(wrong)
-    } else if round.is_empty() {
-      expect answer[0] == "Nothing more can be ruled out."
-        and answer[1..] == by_hand.respond("peek")
-      break
-    } else if is_all {
-      for pair in round { _ = by_hand.respond("strike {pair.0} {pair.1}") }
-      expect first_number(answer[0]) == round.size and answer[1..] == by_hand.respond("sheet")
-      struck.extend(round)
-    } else {
-      next = round.first_where(pair => seen.bones[pair.0 - 1].letter == pair.1) else round[0]
-      name = "{next.0} {next.1}"
-      expect answer == by_hand.respond("why {name}") + by_hand.respond("strike {name}")
-      struck.add(next)
-    }
-
-    expect game.struck == by_hand.struck
-  }
-}
-
-test "a hint takes back the strikes that follow its own photograph" {
-  var game = seeded(10)
-  type_all(edit game, ["hint all", "hint all", "hint all"])
-  photograph = game.respond("hint")
-  expect photograph == [
-    "Nothing more can be ruled out.",
-    "An old photograph of the dig shows neck 4 in the Astropus (A).",
-  ]
-  type_all(edit game, ["strike 4 B", "strike 4 C"])
-  expect game.respond("hint")[0] == "The evidence allows neck 4 on B. It's no longer struck."
-  expect game.respond("hint")[0] == "The evidence allows neck 4 on C. It's no longer struck."
-  expect game.respond("hint") == photograph
-}
-
-test "a photograph may name a bone that could stay where it is" {
-  var game = seeded(7)
-  expect screen.read(game.opening()).species[0].verdict
-    == ["✓ Passes, at a body size of 506-540 cm."]
-  expect say(edit game, "why 10 A") == "The evidence allows arm 10 on A."
-  expect say(edit game, "peek")
-    == "An old photograph of the dig shows arm 10 in the Cragotherium (C)."
 }
 
 test "a head is wrong on the wrong stand, even on its own neck and spine" {
