@@ -2,7 +2,7 @@
 part dig_proof
 
 import random { Rng }
-import ./anatomy { Bone, Length, Part, Shape, Socket, Stain, hangs_from }
+import ./anatomy { Bone, Part, Shape, Socket, Stain, hangs_from }
 import ./arrangements { Arrangement, belong_together, has_part }
 import ./hall { Stand }
 import ./notes { Note, is_true_of }

@@ -1,5 +1,5 @@
 // Prints skeletons and loose limbs as branching outlines.
-import ./anatomy { BoneId, Part }
+import ./anatomy { BoneId }
 import ./hall { Hall, Stand }
 import ./notes { Species }
 import ./puzzle { Puzzle }

@@ -7,7 +7,7 @@ import ./arrangements {
   Arrangement, belong_together, has_part, is_ruled_out, is_winning_arrangement, settles_skulls,
 }
 import ./dig { BeastCount, Dig, pick }
-import ./hall { Hall, Place, Stand }
+import ./hall { Hall, Stand }
 import ./notes { Note, Species, permits }
 import ./pairs { Pair }
 import ./search

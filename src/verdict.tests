@@ -1,4 +1,3 @@
-import ./anatomy { Length, Stain }
 import ./sizes { Share, SizeRange }
 
 const whole: List<BoneId> = [0, 1, 2, 3, 4, 5, 6, 7]
