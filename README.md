@@ -1,27 +1,55 @@
 # The Wrong Head
 
-An assembly puzzle about sorting mixed fossil bones into skeletons, played a line at a time in a
-terminal. A museum has mounted several beasts from one jumbled crate. Every bone fits its socket,
-but at least one beast wears the wrong head.
+The Wrong Head is a puzzle about sorting mixed fossil bones into skeletons. You play it a line at a time
+in a terminal. A museum has mounted several invented beasts from one jumbled crate. Every bone fits its
+socket, but at least one beast wears the wrong head, and your job is to put the skeletons right.
 
-    stet build
-    tmp/main                       # a random puzzle with three beasts
-    tmp/main --beasts 6 --seed 5   # from 3 to 6 beasts; a seed repeats a puzzle
+Run `stet build` to build it, and then `tmp/main` to play a random puzzle with three beasts. `--beasts N`
+chooses from 3 to 6 beasts, and `--seed N` plays the same puzzle every time.
 
-Here is one of the skeletons from `tmp/main --seed 5`:
+## A short game
+Run `tmp/main --seed 2`. It prints the field notes and three skeletons. C passes, but A and B don't.
+Here is A:
 
-    C Cragoceras                       length  stain  implied body size
-      spine 1                          177 cm  red    412-478 cm
-      ├─(ball) neck 5                   70 cm  black  ?
-      │   └─(ball) spiny skull 9        52 cm  black  274-325 cm
-      ├─(ball) arm 10                   85 cm  red    448-531 cm
-      │   └─(peg) claw 14               56 cm  red    ?
-      ├─(ball) leg 17                  141 cm  black  ?
-      │   └─(saddle) foot 21            75 cm  black  ?
-      └─(saddle) tail 24               125 cm  red    338-390 cm
-      ✗ Spiny skull 9 and arm 10 imply animals of different sizes. The 52 cm
-        skull, as 16-19% of the body, makes that at most 325 cm, but the 85 cm
-        arm, as 16-19% of the body, makes that at least 448 cm.
+    A Arctotherium                     length  stain  implied body size
+      spine 1                          237 cm  ochre  527-607 cm
+      ├─(saddle) neck 5                101 cm  red    ?
+      │   └─(hinge) beaked skull 7      91 cm  red    434-505 cm
+      ├─(hinge) arm 10                  74 cm  ochre  ?
+      │   └─(saddle) claw 15            43 cm  ochre  ?
+      ├─(peg) leg 17                   191 cm  red    ?
+      │   └─(saddle) foot 21            71 cm  ochre  474-591 cm
+      └─(saddle) tail 24               172 cm  red    555-637 cm
+      ✗ Beaked skull 7 and tail 24 imply animals of different sizes. The 91 cm
+        skull, as 18-21% of the body, makes that at most 505 cm, but the 172 cm
+        tail, as 27-31% of the body, makes that at least 555 cm.
+
+Type `measure skull` to try each skull on each species:
+
+    The body size that each skull implies, in cm. A ? allows any size, and "no"
+    goes against the notes.
+    #  on   cm  stain  joint  as A     as B     as C
+    7  A    91  red    hinge  434-505  414-478  536-650
+    8  C    63  ochre  ball   300-350  287-331  371-450
+    9  B   113  ochre  hinge  539-627  514-594  665-807
+
+Only skull 9 is large enough for A. Type `why 7 A` to check that skull 7 can't stay:
+
+    Beaked skull 7 is ruled out of A. No spine can partner it there:
+      * Spine 1 implies 527-607 cm, but beaked skull 7 implies 434-505 cm.
+      * Spine 2 is already ruled out of A.
+      * Spine 3 implies 360-415 cm, but beaked skull 7 implies 434-505 cm.
+
+Type `swap 7 9` to exchange the two skulls. The game prints A and B again, and you've won:
+
+    Skeletons:  A ✓   B ✓   C ✓
+
+    Every skeleton passes, and every beast has its own head.
+      The Arctotherium was domed.
+      The Bathyceras was beaked.
+      The Cyclognathus was frilled.
+    You restored the hall in 1 move.
+    You asked for help 1 time.
 
 ## How to play
 The skeletons stand in the museum's hall. Each stand has a letter and a species' name, and each bone has
@@ -94,78 +122,91 @@ photograph may name a bone that could stay where it is.
 The ending says how many moves you made, and how many times you asked for help with these four commands.
 
 ## What's proved
+`stet prove` checks these for every puzzle and every command.
+
 Puzzles:
-- Every puzzle that's made can be won, from any position that play has reached, by detaching and
-  attaching bones. Every field note is true of the beast's own bones.
-- The evidence leaves each skull exactly one possible owner. Moves and undo never change the evidence.
-- A puzzle begins with every bone mounted.
+- A puzzle begins with every bone mounted, and every field note is true of the beast's own bones.
+- The evidence leaves each skull exactly one possible owner, and play never changes the evidence.
+- From any position that play has reached, you can win by detaching and attaching bones.
 
 Moves:
-- Every bone is always in exactly one place. No socket or stand holds two bones, or one that doesn't
-  fit it.
+- Every bone is always in exactly one place. No socket or stand holds two bones, or one that doesn't fit.
 - A detach, attach or swap is accepted exactly when it changes something, and every bone that it moves
-  fits a place that's free. A swap also needs two bones of one part. Each move puts the bones where
-  the table above says, moves no others, and adds one to the count of moves.
-- `mount` puts every bone where the rules above say, and adds one to the count of moves. It's refused
-  exactly when that would change nothing. Where each bone goes depends only on your sheet and the hall,
-  and never on the answer.
-- After a `mount`, no bone is on a skeleton that's struck for it. It never puts a bone that has several
-  letters on a skeleton that it wasn't on.
-- Undo brings back the hall and the count of moves from before the last move. Only a move or an undo
-  changes either of them. A line that's refused changes nothing.
+  fits a free place. A swap also needs two bones of one part.
+- Each move, including `mount`, puts the bones where this page says, moves no others, and counts once.
+- `mount` is refused exactly when it would change nothing. It goes only by your sheet and the hall.
+- `mount` leaves no bone on a skeleton that's struck for it, and puts none that has several letters on a
+  new skeleton.
+- `undo` brings back the hall and the count of moves. Only a move or an undo changes either.
+- A line that's refused changes nothing.
 
-Verdicts:
-- A skeleton passes exactly when it's whole, one body size agrees with all its measurements, its
-  stains are close enough, and the notes allow its bones. The sizes that are found for it are just
-  those that agree with all its bones.
-- Every bone that's blamed is in that skeleton. No size suits two that are blamed for their sizes. Two
-  that are blamed for their stains are its highest and lowest, in layers that don't touch. One that's
-  blamed for a note does go against it. The parts that are called missing are just those that are.
-- Whenever no one size suits a skeleton's bones, even with parts missing, two of them are blamed. They
-  come with their own lengths and proportions, and the first implies the smaller animal.
-- The ending comes exactly when every skeleton passes and no bone is left over. Nobody reaches it with
-  a wrong head. No line ends the game in any other way but `quit`.
+Verdicts and winning:
+- A skeleton passes exactly when it meets the four conditions above. The sizes that are found for it are
+  just those that agree with all its bones.
+- Whenever no one size suits a skeleton, even with parts missing, two of its bones are blamed. No size
+  suits both, the first implies the smaller animal, and their lengths and proportions are their own.
+- Two bones that are blamed for their stains are that skeleton's highest and lowest, in layers that don't
+  touch.
+- A bone that's blamed for a note is in that skeleton, and goes against the note.
+- The parts that are called missing are just those that are.
+- You win exactly when every skeleton passes and no bone is left over, and never with a wrong head. The
+  only other line that ends the game is `quit`.
 
 The sheet, reasons and hints:
 - `why` and `hint` find a pair ruled out exactly when no winning arrangement has it.
-- Every reason is true. A note that's quoted is in the notes, and the bone goes against it. A bone
-  without a partner has every bone of that part accounted for, by a real clash of sizes (with the right
-  ranges), stains or joints, or as ruled out. When a skeleton is said to need a bone, every other bone of
-  that part is named. When a bone is said to have nowhere else to go, every other skeleton is.
-- In the reasons that are worked out for a puzzle, each rests only on pairs that were ruled out in an
-  earlier round, so they never lead in a circle. That `why` and `hint` quote those same reasons every
-  time is only tested.
-- `strike` and `unstrike` change just that pair. A hint strikes only pairs that are ruled out, unstrikes
-  only those that aren't, and changes the sheet unless it's already exactly right. No other line changes
-  the sheet.
-- Each accepted `why`, `hint`, `hint all` and `peek` adds one to the count of requests for help, and no
-  other line changes it. That count affects no move, and the sheet affects no move but `mount`. Neither
-  affects whether a hall wins.
+- Every reason is true, with the right notes, ranges, stains and joints. One that goes through the bones
+  of a part, or the other skeletons, leaves none out.
+- Among the reasons that are worked out for a puzzle, each rests only on earlier rounds, so they never
+  lead in a circle.
+- A hint strikes only pairs that are ruled out, and restores only those that aren't. It changes the sheet
+  unless that's already exactly right.
+- `strike` and `unstrike` change just their own pair. Only they and hints change the sheet.
+- Each accepted `why`, `hint`, `hint all` and `peek` counts as one request for help, and nothing else does.
+- That count affects no move, and the sheet affects only `mount`. Neither affects whether a hall wins.
 
-That a puzzle begins with a wrong head, and so isn't already won, is checked each time that one is made.
-
-The proofs begin once a line has been read as a command, and stop before anything is put into words.
-They're about puzzles and answers that do get made, and don't rule out a crash or a long wait while a
-puzzle is made, reasoned about or printed. The claims state the rules for joints, notes and sizes in
-their own terms, apart from the code. They take the order of the layers from its table, and by a size
-they mean a whole number of centimeters.
+The proofs have these limits:
+- They begin once a line has been read as a command, and stop before anything is put into words.
+- They don't rule out a crash or a long wait while a puzzle is made, reasoned about or printed.
+- They take the order of the layers from the code's own table, and a size is a whole number of centimeters.
+- That a puzzle begins with a wrong head, and so isn't already won, is checked each time that one is made.
 
 ## What's only tested
-- That a puzzle and its reasons do get made, and promptly. Only a sample of the seeds is tried.
-- Which command a line is read as, and that main passes on each line and prints each answer.
-- All that's printed. The tests read generated puzzles of every size back from the screen, and check
-  that each note, joint, length and stain is there. From those alone they work out each implied size,
-  verdict and `measure` table again, find that each skull has one owner, and win the game.
-- Which round a pair is in, which of its true reasons is given, and which pairs a hint picks. A model
-  works these out again from the screen, along with the words of every answer to `why`.
-- That a second `mount` is refused, and that mounting a sheet with just the true owners wins. A model
-  also works out each bone's place again, from the printed hall and sheet.
-- That moves and strikes don't change which reason is given.
-- The rows of the sheet, and the ending's last line.
-- The photographs, and that following them wins. The reasons that are given for a refusal.
-- The exit codes, and the width of the lines.
-- Which notes a puzzle begins with, that a later one rules out a real rival, and that they stop once
-  the skulls are settled.
-- Where the spines begin, that the first screen blames a wrong head for its size, and that the two
-  bones blamed for their sizes are the furthest apart.
-- That distant stains and broken notes are still named when a skeleton has some other fault.
+`stet test --scripts` checks these on examples and on a sample of the seeds.
+
+Puzzles:
+- A puzzle and its reasons do get made, and promptly. A seed makes the same puzzle that it always has.
+- The notes begin as NOTES.md says. Each later note rules out a real rival owner for a skull, and they stop
+  once the skulls are settled.
+- The spines begin where NOTES.md says, and the first screen blames a wrong head for its size.
+
+Commands and the screen:
+- Each line is read as the right command, and its answer is printed. That includes the words of each
+  refusal, the rows of the sheet and the ending.
+- Every note, joint, length and stain is on the screen. From those alone, the tests work out each implied
+  size, verdict and `measure` table, find that each skull has one owner, and win.
+- The two bones that are blamed for their sizes are the furthest apart. Distant stains and broken notes are
+  still named when a skeleton has some other fault.
+- Every line fits in 80 columns, and the exit codes are as NOTES.md says.
+
+The sheet, reasons and hints:
+- Each pair is in the right round, and gets the right one of its true reasons, in the right words.
+- `why` and `hint` quote the same reasons every time, whatever was moved or struck.
+- A hint picks the right pairs. A photograph is true, and following the photographs wins.
+- A second `mount` is refused, and mounting a sheet with just the true owners wins.
+
+## Finding your way in the source
+| Where in src/ | What's there |
+|-|-|
+| anatomy, sizes, notes, verdict | Bones, the evidence, and whether one skeleton passes |
+| hall, moves, mounting | Where the bones are, and how they move |
+| pairs, arrangements, search | What it takes to win, and the search for a way to |
+| dig, puzzle | How a seed becomes a puzzle |
+| reasons, rounds, hints | Why pairs are ruled out, and what a hint or a photograph picks |
+| main, command, game | Reading each line, and the state of the game |
+| explain, guide, notebook, outline, refusals, sheet, wording | Putting things into words |
+| models/ | Slow models for the tests, which read only the screen |
+| support/ | The tests' samples, and their helpers for playing |
+
+A module's tests are in its .tests file, and its longer proofs are in its _proof.stet file. A `spec fn`
+states a rule for the claims, and never runs. It's kept apart from the code that it checks, as the models
+are, so that one slip can't change both. NOTES.md has the rules that must always hold.

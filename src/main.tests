@@ -91,3 +91,23 @@ test "a struck pair doesn't stop a win, which ends with the requests for help" w
     expect played.stdout.ends_with("in 48 moves.\nYou asked for help 3 times.\n\n")
   })
 }
+
+const readme: [u8] = embed "../README.md"
+
+test "the README's game runs as shown" with scenarios {
+  section = readme.utf8_lossy().split_text("\n## ").list()[1].lines().map(line => Text(line))
+  expect section[1].starts_with("Run `tmp/main --seed 2`.")
+  shown = section.filter_map(line => Text(try line.strip_prefix("    ")))
+  with_program(() => {
+    typed = ["measure skull", "why 7 A", "swap 7 9"]
+    expect typed.all(command => section.any(line => line.contains("Type `{command}`")))
+    printed =
+      run_command("--seed 2", input: typed.join("\n")).stdout.lines().map(line => Text(line))
+    var next = 0
+    for line in shown {
+      next += 1 + (printed[next..].find(line) else panic("not printed: {line}"))
+    }
+
+    expect printed[next..] == [""]
+  })
+}
