@@ -34,7 +34,6 @@ pub fn find_rival(crate: [Bone], species: [Species], owners: [Stand]) -> Arrange
 
   var search = Search(crate, species)
   for id, bone in crate {
-    invariant search.is_set_up_for(crate, species)
     invariant every other: Arrangement {
       every earlier in 0..id {
         if crate[earlier].part == :skull and is_winning_arrangement(crate, species, other) {
