@@ -229,11 +229,8 @@ fn most_pressing(bone_count: Size, options: [Placement], needs: [Need], dead_end
 // search that must fail at the tails tries every way of mounting the arms first, which can take
 // minutes.
 fn score(option_count: Int, dead_end_count: Int) -> F64 {
-  match option_count {
-    0 => -2.0
-    1 => -1.0
-    else => F64(option_count) / F64(1 + dead_end_count)
-  }
+  if option_count > 1 { return F64(option_count) / F64(1 + dead_end_count) }
+  if option_count == 0 { -2.0 } else { -1.0 }
 }
 
 // Returns the need's position in `all_needs`.
